@@ -9,7 +9,7 @@ fn refused(message: Str) -> CommandResult {
 
 test "a boat that's too slow for the river is refused" with scenarios {
   with_tool(() => {
-    expect run_command("--length 2000 --lanes 4 --seed 7 --speed 0.0001")
+    expect run_command("--length 2000 --lanes 4 --crews A,B --heats 2 --seed 7 --speed 0.0001")
       == refused("lane 1 can't be rowed: at 0 m, the current is too strong for the boat")
   })
 }
@@ -17,14 +17,38 @@ test "a boat that's too slow for the river is refused" with scenarios {
 test "a number that's out of range is refused" with scenarios {
   with_tool(() => {
     (option, others) = each(
-      ("--length 0", "--lanes 4"),
-      ("--lanes 0", "--length 2000"),
-      ("--speed 0", "--length 2000 --lanes 4"),
-      ("--speed inf", "--length 2000 --lanes 4"),
-      ("--speed nan", "--length 2000 --lanes 4"),
+      ("--length 0", "--lanes 4 --heats 2"),
+      ("--lanes 0", "--length 2000 --heats 2"),
+      ("--heats 0", "--length 2000 --lanes 4"),
+      ("--speed 0", "--length 2000 --lanes 4 --heats 2"),
+      ("--speed inf", "--length 2000 --lanes 4 --heats 2"),
+      ("--speed nan", "--length 2000 --lanes 4 --heats 2"),
     )
-    outcome = run_command("{option} {others} --seed 7")
+    outcome = run_command("{option} {others} --crews A,B --seed 7")
     expect outcome.exit_code == 2 and outcome.stdout == ""
     expect outcome.stderr.contains(option.cut(' ').0)
+  })
+}
+
+test "crews that can't be drawn are refused" with scenarios {
+  with_tool(() => {
+    regatta = "--length 500 --lanes 2 --heats 2 --seed 7"
+    expect run_command("{regatta} --crews A,B,C") == refused("3 crews can't all race in 2 lanes")
+    expect run_command("{regatta} --crews A,a") == refused(`two crews are called "a"`)
+    expect run_command("{regatta} --crews A,") == refused("a crew's name is blank")
+  })
+}
+
+// The lane table comes first in a report.
+fn lane_table_for(crews: Str) -> Text {
+  outcome = run_command("--length 500 --lanes 4 --heats 3 --seed 7 --crews {crews}")
+  expect outcome.exit_code == 0
+  outcome.stdout.cut_text("\n\n").0
+}
+
+test "a lane's penalty doesn't depend on the order of the crews" with scenarios {
+  with_tool(() => {
+    reordered = each("A,C,B", "B,A,C", "B,C,A", "C,A,B", "C,B,A")
+    expect lane_table_for(reordered) == lane_table_for("A,B,C")
   })
 }

@@ -5,7 +5,7 @@ set -eu
 "$PROGRAM" --help | grep -q usage
 
 # Two runs with one seed print the same, and another seed prints something else.
-draw() { "$PROGRAM" --length 2000 --lanes 6 --seed "$1"; }
+draw() { "$PROGRAM" --length 2000 --lanes 6 --crews Avon,Cam,Dee,Exe,Fal --heats 4 --seed "$1"; }
 draw 7 > first
 draw 7 > second
 draw 8 > other

@@ -1,0 +1,29 @@
+// A lane draw, and how fair it is.
+import ./course { Milliseconds }
+import ./schedule { Schedule }
+
+// For each heat, the lane of each of its crews, in the order that the schedule lists them.
+pub type Draw = List<List<Int>>
+
+// The simple rotation: crews take the lanes in order, starting one lane further on in each heat.
+pub fn rotation(plan: Schedule) -> Draw {
+  List.filled_by(plan.heats.size, heat => {
+    List.filled_by(plan.heats[heat].size, entry => (heat + entry) % plan.lane_count)
+  })
+}
+
+// Returns each crew's total penalty, in milliseconds.
+pub fn totals(plan: Schedule, penalties: [Milliseconds], draw: Draw) -> List<Int> {
+  var sums = List.filled(plan.crews.size, 0)
+  for heat, crews in plan.heats {
+    for entry, crew in crews { sums[crew] += penalties[draw[heat][entry]] }
+  }
+
+  sums
+}
+
+// Returns the gap between the luckiest crew and the unluckiest.
+pub fn spread(sums: [Int]) -> Int {
+  (some(lowest), some(highest)) = (sums.min(), sums.max()) else return 0
+  highest - lowest
+}
