@@ -1,4 +1,4 @@
-// A lane draw, and how fair it is.
+// A lane draw, and what it costs each crew.
 import ./course { Milliseconds }
 import ./schedule { Schedule }
 
@@ -20,10 +20,4 @@ pub fn totals(plan: Schedule, penalties: [Milliseconds], draw: Draw) -> List<Int
   }
 
   sums
-}
-
-// Returns the gap between the luckiest crew and the unluckiest.
-pub fn spread(sums: [Int]) -> Int {
-  (some(lowest), some(highest)) = (sums.min(), sums.max()) else return 0
-  highest - lowest
 }

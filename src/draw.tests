@@ -3,6 +3,3 @@ test "a rotation wraps around, and goes through spare lanes" {
   expect rotation(plan) == [[0, 1], [1, 2], [2, 0], [0, 1]]
   expect totals(plan, [100, 0, 7], rotation(plan)) == [207, 107]
 }
-
-expect spread([5, 9, 2, 9]) == 7
-expect spread([5]) == 0

@@ -2,8 +2,8 @@
 import cli
 import io
 import system
+import ./balance
 import ./course { Course }
-import ./draw
 import ./report
 import ./river { River }
 import ./schedule { Schedule }
@@ -29,7 +29,7 @@ fn run(options: Options) -> Text {
   plan = read_schedule(options)
   times = lane_times(options)
   penalties = course.penalties(times)
-  report.render(plan, times, penalties, draw.rotation(plan))
+  report.render(plan, times, penalties, balance.fair_draw(plan, penalties))
 }
 
 fn read_schedule(options: Options) -> Schedule {

@@ -2,6 +2,7 @@
 import unicode
 import ./course { Milliseconds }
 import ./draw { Draw }
+import ./fairness
 import ./schedule { Schedule }
 
 type Seconds = Decimal(3)
@@ -13,11 +14,13 @@ pub fn render(
   lanes: Draw,
 ) -> Text {
   totals = draw.totals(plan, penalties, lanes)
+  rotated = draw.totals(plan, penalties, draw.rotation(plan))
   sections = [
     lane_table(times, penalties),
     heat_table(plan, lanes),
     crew_table(plan, totals),
-    "Spread: {seconds(draw.spread(totals))} s\n",
+    "Spread: {seconds(fairness.spread(totals))} s "
+      + "(a simple rotation gives {seconds(fairness.spread(rotated))} s)\n",
   ]
   sections.join("\n")
 }

@@ -1,20 +1,20 @@
 test "a report shows the lanes, the heats, the totals and the spread" {
   plan = Schedule.all_race(["Avon", "Côte d'Or"], 3, 2)
-  expect render(plan, [61_500, 60_000, 60_020], [1500, 0, 20], [[0, 1], [1, 2]]) == """
+  expect render(plan, [61_500, 60_000, 60_020], [1500, 0, 20], [[0, 1], [2, 0]]) == """
     Lane  Time (s)  Penalty (s)
        1    61.500        1.500
        2    60.000        0.000
        3    60.020        0.020
 
-    Heat  Lane 1  Lane 2     Lane 3
-       1  Avon    Côte d'Or  -
-       2  -       Avon       Côte d'Or
+    Heat  Lane 1     Lane 2     Lane 3
+       1  Avon       Côte d'Or  -
+       2  Côte d'Or  -          Avon
 
     Crew       Total penalty (s)
-    Avon                   1.500  unluckiest
-    Côte d'Or              0.020  luckiest
+    Avon                   1.520  unluckiest
+    Côte d'Or              1.500  luckiest
 
-    Spread: 1.480 s
+    Spread: 0.020 s (a simple rotation gives 1.480 s)
 
     """
 }
