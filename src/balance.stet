@@ -1,19 +1,47 @@
 // Finds a draw that evens out the crews' penalties.
+//
+// Matching each heat in turn is shortsighted, since an early heat knows nothing of the later ones.
+// So each heat is then matched again, given all the others, until none can be improved. That can
+// still be a dead end, so the search starts from several draws and keeps the fairest result.
+import random
 import ./course { Milliseconds }
 import ./draw { Draw }
 import ./fairness { Unfairness }
 import ./matching
 import ./schedule { Schedule }
 
+// The search is limited by work and not by time, so that every machine finds the same draw.
+const max_shuffles = 2000
+const shuffle_budget = 2_000_000
+const shuffle_seed = 1
+
 pub fn fair_draw(plan: Schedule, penalties: [Milliseconds]) -> Draw {
-  // Matching looks no further than one heat, so it can lose to a rotation that comes full circle.
-  rotation = draw.rotation(plan)
-  matched = heat_by_heat(plan, penalties)
-  if score(plan, penalties, matched) < score(plan, penalties, rotation) {
-    matched
-  } else {
-    rotation
+  search(plan, penalties, shuffle_count(plan))
+}
+
+fn search(plan: Schedule, penalties: [Milliseconds], shuffles: Int) -> Draw {
+  // The rotation is the draw to beat, so the result is never worse than it.
+  var best = draw.rotation(plan)
+  best = fairer(plan, penalties, best, refined(plan, penalties, draw.rotation(plan)))
+  best = fairer(plan, penalties, best, refined(plan, penalties, heat_by_heat(plan, penalties)))
+
+  var rng = random.new(shuffle_seed)
+  for _ in 0..shuffles {
+    best = fairer(plan, penalties, best, refined(plan, penalties, shuffled(plan, edit rng)))
   }
+
+  best
+}
+
+// A larger regatta gets fewer shuffles, since each takes longer to refine.
+fn shuffle_count(plan: Schedule) -> Int {
+  // Matching a heat scores all the crews once for each move of a crew into a spare lane.
+  moves = plan.heats.sum(crews => 1 + crews.size * (plan.lane_count - crews.size))
+  min(max_shuffles, shuffle_budget / (moves * plan.crews.size))
+}
+
+fn fairer(plan: Schedule, penalties: [Milliseconds], take held: Draw, take rival: Draw) -> Draw {
+  if score(plan, penalties, rival) < score(plan, penalties, held) { rival } else { held }
 }
 
 fn score(plan: Schedule, penalties: [Milliseconds], lanes: Draw) -> Unfairness {
@@ -25,9 +53,62 @@ fn heat_by_heat(plan: Schedule, penalties: [Milliseconds]) -> Draw {
   var totals = List.filled(plan.crews.size, 0), lanes = Draw()
   for crews in plan.heats {
     matched = matching.best_lanes(totals, crews, penalties)
-    for entry, crew in crews { totals[crew] += penalties[matched[entry]] }
+    totals = with_heat(totals, crews, matched, penalties)
     lanes.push(matched)
   }
 
   lanes
+}
+
+fn shuffled(plan: Schedule, edit rng: random.Rng) -> Draw {
+  var lanes = Draw(), order = List.filled_by(plan.lane_count, lane => Int(lane))
+  for crews in plan.heats {
+    rng.shuffle(edit order)
+    lanes.push(order[..crews.size])
+  }
+
+  lanes
+}
+
+// Matches each heat again, given all the others, until a whole pass improves nothing.
+fn refined(plan: Schedule, penalties: [Milliseconds], take start: Draw) -> Draw {
+  var lanes = start
+  var totals = draw.totals(plan, penalties, lanes)
+  var least = fairness.unfairness(totals)
+  loop {
+    before = least
+    for heat, crews in plan.heats {
+      others = without_heat(totals, crews, lanes[heat], penalties)
+      matched = matching.best_lanes(others, crews, penalties)
+      trial = with_heat(others, crews, matched, penalties)
+      unfairness = fairness.unfairness(trial)
+      if unfairness < least {
+        lanes[heat] = matched
+        totals = trial
+        least = unfairness
+      }
+    }
+
+    if least == before { return lanes }
+  }
+}
+
+fn with_heat(
+  take totals: List<Int>,
+  crews: [Int],
+  lanes: [Int],
+  penalties: [Milliseconds],
+) -> List<Int> {
+  for entry, crew in crews { totals[crew] += penalties[lanes[entry]] }
+  totals
+}
+
+fn without_heat(
+  take totals: List<Int>,
+  crews: [Int],
+  lanes: [Int],
+  penalties: [Milliseconds],
+) -> List<Int> {
+  for entry, crew in crews { totals[crew] -= penalties[lanes[entry]] }
+  totals
 }

@@ -23,8 +23,9 @@ fn drawn_spread(plan: Schedule, penalties: [Milliseconds]) -> Int {
   spread_of(plan, penalties, (heat, entry) => lanes[heat][entry])
 }
 
+// A few shuffles are enough to try every part of the search, and leave it far from the best draw.
 fn check_rules(plan: Schedule, penalties: [Milliseconds]) {
-  lanes = fair_draw(plan, penalties)
+  lanes = search(plan, penalties, 3)
   expect lanes.size == plan.heats.size
   for heat, crews in plan.heats {
     expect lanes[heat].size == crews.size and Set.of(lanes[heat]).size == crews.size
@@ -52,4 +53,35 @@ test "two heats cancel out an even slope, which a rotation doesn't" {
 
 test "as many heats as lanes leave no spread" {
   expect drawn_spread(all_race(5, 5, 5), [0, 13, 170, 1900, 2300]) == 0
+}
+
+fn arrangements(crew_count: Int, lane_count: Int) -> List<List<Int>> {
+  if crew_count == 0 { return [[]] }
+  var longer = List<List<Int>>()
+  for shorter in arrangements(crew_count - 1, lane_count) {
+    for lane in 0..lane_count {
+      if not shorter.has(lane) { longer.push(shorter + [lane]) }
+    }
+  }
+
+  longer
+}
+
+test "three heats get the least spread of all possible draws" {
+  penalties: [Milliseconds; 4] =
+    each([2019, 5686, 6859, 0], [0, 2604, 2348, 8340], [735, 0, 0, 4775])
+  crew_count = each(2..=4)
+  plan = all_race(crew_count, 4, 3)
+  choices = arrangements(crew_count, 4)
+  var least = Int.max_value()
+  for first in choices {
+    for second in choices {
+      for third in choices {
+        lanes = [first, second, third]
+        least = min(least, spread_of(plan, penalties, (heat, entry) => lanes[heat][entry]))
+      }
+    }
+  }
+
+  expect drawn_spread(plan, penalties) == least
 }

@@ -52,3 +52,32 @@ test "a lane's penalty doesn't depend on the order of the crews" with scenarios 
     expect lane_table_for(reordered) == lane_table_for("A,B,C")
   })
 }
+
+// This is README.md's first example. If it changes, a published draw can't be made again.
+test "a seed always gives the same draw" with scenarios {
+  with_tool(() => {
+    outcome = run_command("--length 2000 --lanes 4 --crews Avon,Cam,Dee,Exe --heats 3 --seed 2")
+    expected = """
+      Lane  Time (s)  Penalty (s)
+         1   373.427        0.000
+         2   376.031        2.604
+         3   375.775        2.348
+         4   375.077        1.650
+
+      Heat  Lane 1  Lane 2  Lane 3  Lane 4
+         1  Avon    Dee     Exe     Cam
+         2  Exe     Avon    Dee     Cam
+         3  Dee     Exe     Avon    Cam
+
+      Crew  Total penalty (s)
+      Avon              4.952  unluckiest
+      Cam               4.950  luckiest
+      Dee               4.952  unluckiest
+      Exe               4.952  unluckiest
+
+      Spread: 0.002 s (a simple rotation gives 2.604 s)
+
+      """
+    expect outcome == CommandResult { stdout: expected }
+  })
+}
