@@ -1,5 +1,6 @@
 // The command: reads the options, and prints the report.
 import cli
+import csv
 import io
 import system
 import ./balance
@@ -7,6 +8,7 @@ import ./course { Course }
 import ./report
 import ./river { River }
 import ./schedule { Schedule }
+import ./survey { Survey }
 
 // Draws lanes for a regatta, so that an uneven current costs each crew about the same.
 data Options {
@@ -14,9 +16,10 @@ data Options {
   lanes: course.LaneCount,    // the number of lanes
   crews: Text,                // the crews' names, with commas between them
   heats: schedule.HeatCount,  // the number of heats, which every crew races in
-  seed: u64,                  // make up a plausible current from this number
+  readings: cli.File?,        // a CSV of measured currents: lane,distance,along,across
+  seed: u64?,                 // or make up a plausible current from this number
   speed: course.Speed = 5.0,  // a boat's speed in still water, in m/s
-}
+} where (readings is none) != (seed is none), "give either --readings or --seed"
 
 Options is cli.Cli {
   length as "--length METERS", crews as "--crews NAMES", speed as "--speed SPEED"
@@ -41,9 +44,29 @@ fn read_schedule(options: Options) -> Schedule {
 
 fn lane_times(options: Options) -> List<course.Milliseconds> {
   venue = Course { length: options.length, lane_count: options.lanes, boat_speed: options.speed }
-  water = River(options.seed)
-  venue.lane_times(position => water.current_at(position)) catch e {
+  {
+    if options.readings is some(file) {
+      measured = read_survey(file)
+      venue.lane_times(position => measured.current_at(position))
+    } else {
+      water = River(options.seed else panic("the options have readings or a seed"))
+      venue.lane_times(position => water.current_at(position))
+    }
+  } catch course.CourseError(e) {
     fail Refusal { message: e.message() }
+  }
+}
+
+fn read_survey(file: cli.File) -> Survey {
+  text = io.read_text(file.path()) catch e { fail Refusal { message: e.unquoted() } }
+  Survey.parse(text) catch e {
+    reason = match e {
+      survey.SurveyError(problem) => problem.message()
+      csv.ParseError(problem) => "{problem}"
+      csv.RecordError(problem) => "{problem}"
+    }
+
+    fail Refusal { message: "{file}: {reason}" }
   }
 }
 

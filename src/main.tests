@@ -1,5 +1,5 @@
 // These tests run the real main on a simulated machine.
-import server/scenarios { CommandResult, run_command }
+import server/scenarios { CommandResult, run_command, write_file }
 
 fn with_tool(scene: fn()) { scenarios.run(main, autostart: false, scene) }
 
@@ -79,5 +79,39 @@ test "a seed always gives the same draw" with scenarios {
 
       """
     expect outcome == CommandResult { stdout: expected }
+  })
+}
+
+const two_crews = "--length 1000 --lanes 2 --crews A,B --heats 1"
+
+test "measured readings set the lanes' times" with scenarios {
+  with_tool(() => {
+    write_file("river.csv", "lane,distance,along\n1,0,-2\n2,0,1\n")
+    outcome = run_command("{two_crews} --speed 4 --readings river.csv")
+    expect outcome.exit_code == 0
+    expect outcome.stdout.lines()[1..3]
+      == ["   1   500.000      300.000", "   2   200.000        0.000"]
+  })
+}
+
+test "the current comes from readings or a seed, and not both" with scenarios {
+  with_tool(() => {
+    source = each("", " --seed 1 --readings river.csv")
+    expect run_command("{two_crews}{source}")
+      == refused("give either --readings or --seed (see --help)")
+  })
+}
+
+test "bad readings are refused" with scenarios {
+  with_tool(() => {
+    command = "{two_crews} --readings river.csv"
+    expect run_command(command) == refused("river.csv: no such file or folder")
+
+    write_file("river.csv", "lane,distance,along\n1,5,0\n1,5,1\n")
+    expect run_command(command) == refused("river.csv: lane 1 has two readings at 5 m")
+
+    write_file("river.csv", "lane,distance,along\n1,0,0\n2,0,0\n2,1000,-10\n")
+    expect run_command(command)
+      == refused("lane 2 can't be rowed: at 500 m, the current is too strong for the boat")
   })
 }

@@ -1,0 +1,50 @@
+const measured = """
+  lane,distance,along,across
+  4,100,3,
+  2,300,2,0.5
+  2,100,1,-0.5
+  """
+
+// `lane` counts from 1, as in the file.
+fn current_in(text: Str, lane: Int, distance: F64) -> (F64, F64) {
+  position = layout.lane_start(lane - 1) + Vector { along: distance, across: 0.0 }
+  current = Survey.parse(text).current_at(position)
+  (current.along, current.across)
+}
+
+test "a reading is the current at its own point" {
+  expect current_in(measured, 2, 100.0) == (1.0, -0.5)
+  expect current_in(measured, 2, 300.0) == (2.0, 0.5)
+  expect current_in(measured, 4, 100.0) == (3.0, 0.0)
+}
+
+test "the current changes evenly between readings, and between measured lanes" {
+  expect current_in(measured, 2, 150.0) == (1.25, -0.25)
+  expect current_in(measured, 3, 150.0) == (2.125, -0.125)
+}
+
+test "the nearest reading holds past the last one" {
+  expect current_in(measured, 2, 0.0) == (1.0, -0.5)
+  expect current_in(measured, 1, 900.0) == (2.0, 0.5)
+  expect current_in(measured, 8, 900.0) == (3.0, 0.0)
+}
+
+test "a spreadsheet's mark, capitals and spaces are accepted, and across may be left out" {
+  expect current_in("\u{feff}Distance, Lane, Along\r\n0, 1, -0.25\r\n", 1, 5.0) == (-0.25, 0.0)
+}
+
+expect Survey.parse("lane,distance,along\n") fails SurveyError.no_readings
+expect Survey.parse("lane,distance,along,acros\n1,0,0,1") fails SurveyError.unknown_column("acros")
+expect Survey.parse("lane,distance,along\n2,0,1\n1,0,1\n2,-0,1") fails SurveyError.repeated(2, _)
+
+test "a bad cell is refused, with its line" {
+  row = each("0,0,1,0", "1,nan,1,0", "1,0,inf,0", "1,0,1,1e999", "1,0,fast,0", "1,0,,0")
+  expect Survey.parse("lane,distance,along,across\n{row}") fails csv.RecordError { line: 2, .. }
+}
+
+test "damaged readings are read or refused, with no panic" (position: u16, new_byte: u8?) {
+  var input = copy measured.bytes
+  index = Int(position) % input.size
+  if new_byte is some(byte) { input[index] = byte } else { input.truncate(index) }
+  _ = current_in(input.utf8_lossy(), 3, 150.0) catch _ { return }
+}
