@@ -85,3 +85,14 @@ test "three heats get the least spread of all possible draws" {
 
   expect drawn_spread(plan, penalties) == least
 }
+
+test "the rules also hold where crews sit out some heats" (
+  costs: [u32; 6],
+  lane_count: Few,
+  picks: [[Few; 6]; 5],
+) {
+  heats = picks.map(row => copy Set.of(row).keys().first_items(lane_count))
+  names = Set.of(heats.flat_map(heat => heat)).map(crew => "{crew}")
+  text = heats.map(heat => heat.map(crew => "{crew}").join(",")).join("\n")
+  check_rules(Schedule.parse(names, lane_count, text), costs[..lane_count])
+}

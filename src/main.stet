@@ -12,14 +12,17 @@ import ./survey { Survey }
 
 // Draws lanes for a regatta, so that an uneven current costs each crew about the same.
 data Options {
-  length: course.Meters,      // the length of the course
-  lanes: course.LaneCount,    // the number of lanes
-  crews: Text,                // the crews' names, with commas between them
-  heats: schedule.HeatCount,  // the number of heats, which every crew races in
-  readings: cli.File?,        // a CSV of measured currents: lane,distance,along,across
-  seed: u64?,                 // or make up a plausible current from this number
-  speed: course.Speed = 5.0,  // a boat's speed in still water, in m/s
-} where (readings is none) != (seed is none), "give either --readings or --seed"
+  length: course.Meters,       // the length of the course
+  lanes: course.LaneCount,     // the number of lanes
+  crews: Text,                 // the crews' names, with commas between them
+  heats: schedule.HeatCount?,  // the number of heats, which every crew races in
+  schedule: cli.File?,         // or a CSV with a row of crews for each heat
+  readings: cli.File?,         // a CSV of measured currents: lane,distance,along,across
+  seed: u64?,                  // or make up a plausible current from this number
+  speed: course.Speed = 5.0,   // a boat's speed in still water, in m/s
+}
+  where (heats is none) != (schedule is none), "give either --heats or --schedule",
+    (readings is none) != (seed is none), "give either --readings or --seed"
 
 Options is cli.Cli {
   length as "--length METERS", crews as "--crews NAMES", speed as "--speed SPEED"
@@ -37,8 +40,19 @@ fn run(options: Options) -> Text {
 
 fn read_schedule(options: Options) -> Schedule {
   names = options.crews.split(',').map(name => Text(name))
-  Schedule.all_race(names, options.lanes, options.heats) catch e {
-    fail Refusal { message: e.message() }
+  file = options.schedule else {
+    heats = options.heats else panic("the options have heats or a schedule")
+    return Schedule.all_race(names, options.lanes, heats) catch e {
+      fail Refusal { message: e.message() }
+    }
+  }
+
+  text = read_text(file)
+  Schedule.parse(names, options.lanes, text) catch e {
+    match e {
+      schedule.ScheduleError(problem) => fail Refusal { message: problem.message() }
+      csv.ParseError(problem) => fail Refusal { message: "{file}: {problem}" }
+    }
   }
 }
 
@@ -58,7 +72,7 @@ fn lane_times(options: Options) -> List<course.Milliseconds> {
 }
 
 fn read_survey(file: cli.File) -> Survey {
-  text = io.read_text(file.path()) catch e { fail Refusal { message: e.unquoted() } }
+  text = read_text(file)
   Survey.parse(text) catch e {
     reason = match e {
       survey.SurveyError(problem) => problem.message()
@@ -68,6 +82,10 @@ fn read_survey(file: cli.File) -> Survey {
 
     fail Refusal { message: "{file}: {reason}" }
   }
+}
+
+fn read_text(file: cli.File) -> Text {
+  io.read_text(file.path()) catch e { fail Refusal { message: e.unquoted() } }
 }
 
 fn main() -> u8 {

@@ -33,7 +33,8 @@ test "a number that's out of range is refused" with scenarios {
 test "crews that can't be drawn are refused" with scenarios {
   with_tool(() => {
     regatta = "--length 500 --lanes 2 --heats 2 --seed 7"
-    expect run_command("{regatta} --crews A,B,C") == refused("3 crews can't all race in 2 lanes")
+    expect run_command("{regatta} --crews A,B,C")
+      == refused("3 crews can't all race in 2 lanes, so say who races in each heat with --schedule")
     expect run_command("{regatta} --crews A,a") == refused(`two crews are called "a"`)
     expect run_command("{regatta} --crews A,") == refused("a crew's name is blank")
   })
@@ -113,5 +114,41 @@ test "bad readings are refused" with scenarios {
     write_file("river.csv", "lane,distance,along\n1,0,0\n2,0,0\n2,1000,-10\n")
     expect run_command(command)
       == refused("lane 2 can't be rowed: at 500 m, the current is too strong for the boat")
+  })
+}
+
+const three_crews = "--length 1000 --lanes 2 --crews A,B,C"
+
+test "a schedule says who races in each heat" with scenarios {
+  with_tool(() => {
+    write_file("river.csv", "lane,distance,along\n1,0,0\n2,0,-1\n")
+    write_file("heats.csv", "A,B\nA,C\nB,C\n")
+    outcome = run_command("{three_crews} --schedule heats.csv --readings river.csv")
+    expect outcome.exit_code == 0
+    expect outcome.stdout.ends_with("""
+      Crew  Total penalty (s)
+      A                50.000
+      B                50.000
+      C                50.000
+
+      Spread: 0.000 s (a simple rotation gives 0.000 s)
+
+      """)
+  })
+}
+
+test "the heats come from a number or a schedule, and not both" with scenarios {
+  with_tool(() => {
+    source = each("", " --heats 1 --schedule heats.csv")
+    expect run_command("{three_crews} --seed 1{source}")
+      == refused("give either --heats or --schedule (see --help)")
+  })
+}
+
+test "a bad schedule is refused" with scenarios {
+  with_tool(() => {
+    write_file("heats.csv", "A,B\nC,D\n")
+    expect run_command("{three_crews} --seed 1 --schedule heats.csv")
+      == refused(`heat 2 has "D", which isn't one of the crews`)
   })
 }

@@ -1,4 +1,5 @@
 // Who races in each heat.
+import csv
 import unicode
 
 pub type HeatCount = Int where it >= 1, "has to be at least 1"
@@ -15,6 +16,10 @@ pub type ScheduleError =
   | blank_name
   | same_name(Text)
   | too_few_lanes(crew_count: Int, lane_count: Int)
+  | unknown_crew(heat: Int, name: Text)
+  | entered_twice(heat: Int, name: Text)
+  | crowded_heat(heat: Int, crew_count: Int, lane_count: Int)
+  | never_races(Text)
 
 pub fn ScheduleError.message(self) -> Text {
   match self {
@@ -22,7 +27,13 @@ pub fn ScheduleError.message(self) -> Text {
     :blank_name => "a crew's name is blank"
     :same_name(name) => "two crews are called \"{name}\""
     :too_few_lanes(crew_count, lane_count) =>
-      "{crew_count} crews can't all race in {lane_count.with_noun("lane", "lanes")}"
+      "{crew_count} crews can't all race in {lane_count.with_noun("lane", "lanes")}, "
+        + "so say who races in each heat with --schedule"
+    :unknown_crew(heat, name) => "heat {heat + 1} has \"{name}\", which isn't one of the crews"
+    :entered_twice(heat, name) => "heat {heat + 1} has \"{name}\" twice"
+    :crowded_heat(heat, crew_count, lane_count) =>
+      "heat {heat + 1} has {crew_count} crews for {lane_count.with_noun("lane", "lanes")}"
+    :never_races(name) => "\"{name}\" isn't in any heat"
   }
 }
 
@@ -32,6 +43,46 @@ pub fn Schedule.all_race(names: [Text], lane_count: Int, heat_count: HeatCount) 
   if crews.size > lane_count { fail ScheduleError.too_few_lanes(crews.size, lane_count) }
   everyone = List.filled_by(crews.size, crew => Int(crew))
   Schedule { crews, lane_count, heats: List.filled(heat_count, everyone) }
+}
+
+// Reads CSV with a row of crews' names for each heat. Blank cells and blank rows are passed over,
+// since a spreadsheet pads its shorter rows.
+pub fn Schedule.parse(names: [Text], lane_count: Int, text: Str) -> Schedule {
+  crews = crew_names(names)
+  var by_name = Map<Text, Int>()
+  for crew, name in crews { by_name[unicode.name_key(name)] = crew }
+
+  var heats = List<List<Int>>()
+  for row in csv.rows(text, ',') {
+    entered = entrants(row, by_name, heats.size)
+    if entered.size > lane_count {
+      fail ScheduleError.crowded_heat(heats.size, entered.size, lane_count)
+    }
+
+    if not entered.is_empty() { heats.push(entered) }
+  }
+
+  // A crew that never raced would count as the luckiest, with no penalty at all.
+  racing = Set.of(heats.flat_map(heat => heat))
+  for crew, name in crews {
+    if not racing.has(crew) { fail ScheduleError.never_races(name) }
+  }
+
+  Schedule { crews, lane_count, heats }
+}
+
+// Returns the crews that one row names.
+fn entrants(row: [Text], by_name: Map<Text, Int>, heat: Int) -> List<Int> {
+  var entered = List<Int>()
+  for cell in row {
+    name = unicode.trim(cell)
+    if name.is_empty() { continue }
+    crew = by_name.get(unicode.name_key(name)) else fail ScheduleError.unknown_crew(heat, name)
+    if entered.has(crew) { fail ScheduleError.entered_twice(heat, name) }
+    entered.push(crew)
+  }
+
+  entered
 }
 
 // Trims the names, and checks that they tell the crews apart.

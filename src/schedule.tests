@@ -8,3 +8,15 @@ expect Schedule.all_race([], 3, 1) fails :no_crews
 expect Schedule.all_race(["Avon", " "], 3, 1) fails :blank_name
 expect Schedule.all_race(["Åre", "Cam", "åRE "], 3, 1) fails :same_name("åRE")
 expect Schedule.all_race(["Avon", "Cam", "Dee"], 2, 1) fails :too_few_lanes(3, 2)
+
+fn two_lanes(text: Str) -> Schedule { Schedule.parse(["Avon", "Cam", "Dee"], 2, text) }
+
+test "a schedule has a row for each heat, and its blanks are passed over" {
+  expect two_lanes("Dee, avon\r\n,,\r\n\r\n\"Cam\",,\r\nCam,Dee").heats == [[2, 0], [1], [1, 2]]
+}
+
+expect two_lanes("Avon,Cam\nDee,Exe") fails ScheduleError.unknown_crew(1, "Exe")
+expect two_lanes("Avon,Cam\nDee,dee") fails ScheduleError.entered_twice(1, "dee")
+expect two_lanes("Avon,Cam,Dee") fails ScheduleError.crowded_heat(0, 3, 2)
+expect two_lanes("Avon,Dee") fails ScheduleError.never_races("Cam")
+expect two_lanes("") fails ScheduleError.never_races("Avon")
