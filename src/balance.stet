@@ -16,10 +16,16 @@ const shuffle_budget = 2_000_000
 const shuffle_seed = 1
 
 pub fn fair_draw(plan: Schedule, penalties: [Milliseconds]) -> Draw {
+  proved require penalties.size == plan.lane_count
+  claim draw.is_valid(plan, result)
+
   search(plan, penalties, shuffle_count(plan))
 }
 
 fn search(plan: Schedule, penalties: [Milliseconds], shuffles: Int) -> Draw {
+  proved require penalties.size == plan.lane_count
+  claim draw.is_valid(plan, result)
+
   // The rotation is the draw to beat, so the result is never worse than it.
   var best = draw.rotation(plan)
   best = fairer(plan, penalties, best, refined(plan, penalties, draw.rotation(plan)))
@@ -50,6 +56,9 @@ fn score(plan: Schedule, penalties: [Milliseconds], lanes: Draw) -> Unfairness {
 
 // Matches each heat in turn, given the penalties from the heats before it.
 fn heat_by_heat(plan: Schedule, penalties: [Milliseconds]) -> Draw {
+  proved require penalties.size == plan.lane_count
+  claim draw.is_valid(plan, result)
+
   var totals = List.filled(plan.crews.size, 0), lanes = Draw()
   for crews in plan.heats {
     matched = matching.best_lanes(totals, crews, penalties)
@@ -61,6 +70,8 @@ fn heat_by_heat(plan: Schedule, penalties: [Milliseconds]) -> Draw {
 }
 
 fn shuffled(plan: Schedule, edit rng: random.Rng) -> Draw {
+  claim draw.is_valid(plan, result)
+
   var lanes = Draw(), order = List.filled_by(plan.lane_count, lane => Int(lane))
   for crews in plan.heats {
     rng.shuffle(edit order)
@@ -72,6 +83,9 @@ fn shuffled(plan: Schedule, edit rng: random.Rng) -> Draw {
 
 // Matches each heat again, given all the others, until a whole pass improves nothing.
 fn refined(plan: Schedule, penalties: [Milliseconds], take start: Draw) -> Draw {
+  proved require penalties.size == plan.lane_count and draw.is_valid(plan, start)
+  claim draw.is_valid(plan, result)
+
   var lanes = start
   var totals = draw.totals(plan, penalties, lanes)
   var least = fairness.unfairness(totals)

@@ -39,6 +39,8 @@ fn run(options: Options) -> Text {
 }
 
 fn read_schedule(options: Options) -> Schedule {
+  claim if succeeds { result.lane_count == options.lanes }
+
   names = options.crews.split(',').map(name => Text(name))
   file = options.schedule else {
     heats = options.heats else panic("the options have heats or a schedule")
@@ -57,6 +59,8 @@ fn read_schedule(options: Options) -> Schedule {
 }
 
 fn lane_times(options: Options) -> List<course.Milliseconds> {
+  claim if succeeds { result.size == options.lanes }
+
   venue = Course { length: options.length, lane_count: options.lanes, boat_speed: options.speed }
   {
     if options.readings is some(file) {

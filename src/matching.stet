@@ -6,11 +6,15 @@
 // unluckiest to luckiest, and all that's left to choose is which lanes stay empty.
 import ./course { Milliseconds }
 import ./fairness
+import ./schedule { are_distinct_below }
 
 // Returns a lane for each of `crews`, so that the spread of all the totals is as small as this heat
 // can make it. `totals` has every crew's penalty from the other heats, whether it races here or
 // not.
 pub fn best_lanes(totals: [Int], crews: [Int], penalties: [Milliseconds]) -> List<Int> {
+  proved require crews.size <= penalties.size
+  claim result.size == crews.size and are_distinct_below(result, penalties.size)
+
   entries = positions(crews.size).sorted_by(entry => -totals[crews[entry]])
   by_speed = positions(penalties.size).sorted_by(lane => penalties[lane])
   skipped =
@@ -28,11 +32,17 @@ pub fn best_lanes(totals: [Int], crews: [Int], penalties: [Milliseconds]) -> Lis
 // slower lane. Only that move can raise the lowest total, and it moves no other crew further than
 // it has to, so the least spread is met along the way.
 fn lanes_to_skip(totals: [Int], crews: [Int], penalties: [Milliseconds]) -> List<Int> {
+  proved require crews.size <= penalties.size
+  claim result.size == crews.size and rises_to(result, penalties.size - crews.size)
+
   spare = penalties.size - crews.size
   var skipped = List.filled(crews.size, 0)
   var best = copy skipped, least: fairness.Unfairness? = none
   var trial = copy totals
   loop {
+    invariant skipped.size == crews.size and rises_to(skipped, spare)
+    invariant best.size == crews.size and rises_to(best, spare)
+
     for rank, crew in crews { trial[crew] = totals[crew] + penalties[rank + skipped[rank]] }
     score = fairness.unfairness(trial)
     if least is not some(so_far) or score < so_far {
@@ -44,6 +54,12 @@ fn lanes_to_skip(totals: [Int], crews: [Int], penalties: [Milliseconds]) -> List
     needed = skipped[luckiest] + 1
     if needed > spare { return best }
     for rank in luckiest..crews.size { skipped[rank] = max(skipped[rank], needed) }
+  }
+}
+
+spec fn rises_to(counts: [Int], limit: Int) -> Bool {
+  every i in 0..counts.size {
+    0 <= counts[i] <= limit and every j in 0..i { counts[j] <= counts[i] }
   }
 }
 

@@ -13,6 +13,8 @@ pub fn render(
   penalties: [Milliseconds],
   lanes: Draw,
 ) -> Text {
+  proved require draw.is_valid(plan, lanes)
+
   totals = draw.totals(plan, penalties, lanes)
   rotated = draw.totals(plan, penalties, draw.rotation(plan))
   sections = [

@@ -10,6 +10,16 @@ pub type Schedule {
   pub readonly lane_count: Int,
   pub readonly heats: List<List<Int>>,
 }
+  claim every heat in @heats {
+    heat.size <= @lane_count and are_distinct_below(heat, @crews.size)
+  }
+
+// No number appears twice, and each is from 0 up to the limit.
+pub spec fn are_distinct_below(numbers: [Int], limit: Int) -> Bool {
+  (every i in 0..numbers.size { 0 <= numbers[i] < limit }) and every i in 0..numbers.size {
+    every j in 0..i { numbers[i] != numbers[j] }
+  }
+}
 
 pub type ScheduleError =
   | no_crews
@@ -39,6 +49,8 @@ pub fn ScheduleError.message(self) -> Text {
 
 // Every crew races in every heat.
 pub fn Schedule.all_race(names: [Text], lane_count: Int, heat_count: HeatCount) -> Schedule {
+  claim if succeeds { result.lane_count == lane_count }
+
   crews = crew_names(names)
   if crews.size > lane_count { fail ScheduleError.too_few_lanes(crews.size, lane_count) }
   everyone = List.filled_by(crews.size, crew => Int(crew))
@@ -48,13 +60,17 @@ pub fn Schedule.all_race(names: [Text], lane_count: Int, heat_count: HeatCount) 
 // Reads CSV with a row of crews' names for each heat. Blank cells and blank rows are passed over,
 // since a spreadsheet pads its shorter rows.
 pub fn Schedule.parse(names: [Text], lane_count: Int, text: Str) -> Schedule {
-  crews = crew_names(names)
-  var by_name = Map<Text, Int>()
-  for crew, name in crews { by_name[unicode.name_key(name)] = crew }
+  claim if succeeds { result.lane_count == lane_count }
 
+  crews = crew_names(names)
+  keys = crews.map(name => unicode.name_key(name))
   var heats = List<List<Int>>()
   for row in csv.rows(text, ',') {
-    entered = entrants(row, by_name, heats.size)
+    invariant every heat in heats {
+      heat.size <= lane_count and are_distinct_below(heat, crews.size)
+    }
+
+    entered = entrants(row, keys, heats.size)
     if entered.size > lane_count {
       fail ScheduleError.crowded_heat(heats.size, entered.size, lane_count)
     }
@@ -71,13 +87,15 @@ pub fn Schedule.parse(names: [Text], lane_count: Int, text: Str) -> Schedule {
   Schedule { crews, lane_count, heats }
 }
 
-// Returns the crews that one row names.
-fn entrants(row: [Text], by_name: Map<Text, Int>, heat: Int) -> List<Int> {
+// Returns the crews that one row names. `keys` has the key of each crew's name.
+fn entrants(row: [Text], keys: [Text], heat: Int) -> List<Int> {
+  claim if succeeds { are_distinct_below(result, keys.size) }
+
   var entered = List<Int>()
   for cell in row {
     name = unicode.trim(cell)
     if name.is_empty() { continue }
-    crew = by_name.get(unicode.name_key(name)) else fail ScheduleError.unknown_crew(heat, name)
+    crew = keys.find(unicode.name_key(name)) else fail ScheduleError.unknown_crew(heat, name)
     if entered.has(crew) { fail ScheduleError.entered_twice(heat, name) }
     entered.push(crew)
   }
