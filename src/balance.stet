@@ -18,6 +18,7 @@ const shuffle_seed = 1
 pub fn fair_draw(plan: Schedule, penalties: [Milliseconds]) -> Draw {
   proved require penalties.size == plan.lane_count
   claim draw.is_valid(plan, result)
+  claim draw.spread(plan, penalties, result) <= draw.spread(plan, penalties, draw.rotation(plan))
 
   search(plan, penalties, shuffle_count(plan))
 }
@@ -25,6 +26,7 @@ pub fn fair_draw(plan: Schedule, penalties: [Milliseconds]) -> Draw {
 fn search(plan: Schedule, penalties: [Milliseconds], shuffles: Int) -> Draw {
   proved require penalties.size == plan.lane_count
   claim draw.is_valid(plan, result)
+  claim draw.spread(plan, penalties, result) <= draw.spread(plan, penalties, draw.rotation(plan))
 
   // The rotation is the draw to beat, so the result is never worse than it.
   var best = draw.rotation(plan)
@@ -62,7 +64,7 @@ fn heat_by_heat(plan: Schedule, penalties: [Milliseconds]) -> Draw {
   var totals = List.filled(plan.crews.size, 0), lanes = Draw()
   for crews in plan.heats {
     matched = matching.best_lanes(totals, crews, penalties)
-    totals = with_heat(totals, crews, matched, penalties)
+    draw.add_heat(edit totals, crews, matched, penalties)
     lanes.push(matched)
   }
 
@@ -92,9 +94,9 @@ fn refined(plan: Schedule, penalties: [Milliseconds], take start: Draw) -> Draw 
   loop {
     before = least
     for heat, crews in plan.heats {
-      others = without_heat(totals, crews, lanes[heat], penalties)
-      matched = matching.best_lanes(others, crews, penalties)
-      trial = with_heat(others, crews, matched, penalties)
+      var trial = without_heat(totals, crews, lanes[heat], penalties)
+      matched = matching.best_lanes(trial, crews, penalties)
+      draw.add_heat(edit trial, crews, matched, penalties)
       unfairness = fairness.unfairness(trial)
       if unfairness < least {
         lanes[heat] = matched
@@ -105,16 +107,6 @@ fn refined(plan: Schedule, penalties: [Milliseconds], take start: Draw) -> Draw 
 
     if least == before { return lanes }
   }
-}
-
-fn with_heat(
-  take totals: List<Int>,
-  crews: [Int],
-  lanes: [Int],
-  penalties: [Milliseconds],
-) -> List<Int> {
-  for entry, crew in crews { totals[crew] += penalties[lanes[entry]] }
-  totals
 }
 
 fn without_heat(

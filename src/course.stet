@@ -31,6 +31,11 @@ pub fn Course.lane_times(self, current_at: fn(Vector) -> Vector) -> List<Millise
 
 // Returns the time that each lane loses to the fastest.
 pub fn penalties(times: [Milliseconds]) -> List<Milliseconds> {
+  claim result.size == times.size and (times.is_empty() or result.has(0))
+  claim every a in 0..times.size {
+    every b in 0..times.size { Int(result[a]) - result[b] == Int(times[a]) - times[b] }
+  }
+
   fastest = times.min() else return []
   times.map(time => time - fastest)
 }

@@ -1,5 +1,6 @@
 // A lane draw, and what it costs each crew.
 import ./course { Milliseconds }
+import ./fairness
 import ./schedule { Schedule, are_distinct_below }
 
 // For each heat, the lane of each of its crews, in the order that the schedule lists them.
@@ -15,6 +16,9 @@ pub spec fn is_valid(plan: Schedule, draw: [List<Int>]) -> Bool {
 // The simple rotation: crews take the lanes in order, starting one lane further on in each heat.
 pub fn rotation(plan: Schedule) -> Draw {
   claim is_valid(plan, result)
+  claim every heat, lanes in result {
+    every entry, lane in lanes { lane == (heat + entry) % plan.lane_count }
+  }
 
   List.filled_by(plan.heats.size, heat => {
     List.filled_by(plan.heats[heat].size, entry => (heat + entry) % plan.lane_count)
@@ -23,10 +27,53 @@ pub fn rotation(plan: Schedule) -> Draw {
 
 // Returns each crew's total penalty, in milliseconds.
 pub fn totals(plan: Schedule, penalties: [Milliseconds], draw: Draw) -> List<Int> {
+  claim result.size == plan.crews.size
+  claim every crew in 0..result.size { result[crew] == total_of(crew, plan.heats, draw, penalties) }
+
   var sums = List.filled(plan.crews.size, 0)
   for heat, crews in plan.heats {
-    for entry, crew in crews { sums[crew] += penalties[draw[heat][entry]] }
+    invariant sums.size == plan.crews.size
+    invariant every crew in 0..sums.size {
+      sums[crew] == total_of(crew, plan.heats[..heat], draw, penalties)
+    }
+
+    add_heat(edit sums, crews, draw[heat], penalties)
   }
 
   sums
+}
+
+// Adds the penalty of each crew's lane in one heat to that crew's total.
+pub fn add_heat(edit sums: [Int], crews: [Int], lanes: [Int], penalties: [Milliseconds]) {
+  claim every crew in 0..sums.size {
+    sums[crew] == (old sums)[crew] + penalty_of(crew, crews, lanes, penalties)
+  }
+
+  for entry, racer in crews {
+    invariant every crew in 0..sums.size {
+      sums[crew] == (old sums)[crew] + penalty_of(crew, crews[..entry], lanes, penalties)
+    }
+
+    sums[racer] += penalties[lanes[entry]]
+  }
+}
+
+// Returns the gap between the luckiest crew's total and the unluckiest crew's.
+pub fn spread(plan: Schedule, penalties: [Milliseconds], draw: Draw) -> Int {
+  fairness.spread(totals(plan, penalties, draw))
+}
+
+spec fn total_of(crew: Int, heats: [List<Int>], draw: [List<Int>], penalties: [u32]) -> Int {
+  crews = heats.last() else return 0
+  earlier = total_of(crew, heats[..heats.size - 1], draw, penalties)
+  lanes = draw.get(heats.size - 1) else return earlier
+  earlier + penalty_of(crew, crews, lanes, penalties)
+}
+
+// What one heat costs a crew, which is nothing if it sits the heat out.
+spec fn penalty_of(crew: Int, crews: [Int], lanes: [Int], penalties: [u32]) -> Int {
+  racer = crews.last() else return 0
+  others = penalty_of(crew, crews[..crews.size - 1], lanes, penalties)
+  lane = lanes.get(crews.size - 1) else return others
+  if racer == crew { others + (penalties.get(lane) else 0) } else { others }
 }

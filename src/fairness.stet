@@ -12,6 +12,14 @@ pub fn unfairness(totals: [Int]) -> Unfairness {
 
 // Returns the gap between the luckiest crew and the unluckiest.
 pub fn spread(totals: [Int]) -> Int {
+  claim every a in totals {
+    every b in totals { a - b <= result }
+  }
+
+  claim totals.is_empty() or any a in totals {
+    any b in totals { a - b == result }
+  }
+
   (some(lowest), some(highest)) = (totals.min(), totals.max()) else return 0
   highest - lowest
 }

@@ -28,6 +28,10 @@ Options is cli.Cli {
   length as "--length METERS", crews as "--crews NAMES", speed as "--speed SPEED"
 }
 
+// The draw depends on nothing but the options and the files that they name.
+claim never uses Clock
+claim never uses Random
+
 // Why no draw can be made from the input, in words for the organizer.
 type Refusal { message: Text }
 

@@ -14,15 +14,17 @@ pub fn render(
   lanes: Draw,
 ) -> Text {
   proved require draw.is_valid(plan, lanes)
+  proved require draw.spread(plan, penalties, lanes)
+    <= draw.spread(plan, penalties, draw.rotation(plan))
 
   totals = draw.totals(plan, penalties, lanes)
-  rotated = draw.totals(plan, penalties, draw.rotation(plan))
+  rotation_spread = draw.spread(plan, penalties, draw.rotation(plan))
   sections = [
     lane_table(times, penalties),
     heat_table(plan, lanes),
     crew_table(plan, totals),
     "Spread: {seconds(fairness.spread(totals))} s "
-      + "(a simple rotation gives {seconds(fairness.spread(rotated))} s)\n",
+      + "(a simple rotation gives {seconds(rotation_spread)} s)\n",
   ]
   sections.join("\n")
 }
