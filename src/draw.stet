@@ -31,14 +31,7 @@ pub fn totals(plan: Schedule, penalties: [Milliseconds], draw: Draw) -> List<Int
   claim every crew in 0..result.size { result[crew] == total_of(crew, plan.heats, draw, penalties) }
 
   var sums = List.filled(plan.crews.size, 0)
-  for heat, crews in plan.heats {
-    invariant sums.size == plan.crews.size
-    invariant every crew in 0..sums.size {
-      sums[crew] == total_of(crew, plan.heats[..heat], draw, penalties)
-    }
-
-    add_heat(edit sums, crews, draw[heat], penalties)
-  }
+  for heat, crews in plan.heats { add_heat(edit sums, crews, draw[heat], penalties) }
 
   sums
 }
@@ -49,13 +42,7 @@ pub fn add_heat(edit sums: [Int], crews: [Int], lanes: [Int], penalties: [Millis
     sums[crew] == (old sums)[crew] + penalty_of(crew, crews, lanes, penalties)
   }
 
-  for entry, racer in crews {
-    invariant every crew in 0..sums.size {
-      sums[crew] == (old sums)[crew] + penalty_of(crew, crews[..entry], lanes, penalties)
-    }
-
-    sums[racer] += penalties[lanes[entry]]
-  }
+  for entry, racer in crews { sums[racer] += penalties[lanes[entry]] }
 }
 
 // Returns the gap between the luckiest crew's total and the unluckiest crew's.

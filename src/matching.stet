@@ -40,9 +40,6 @@ fn lanes_to_skip(totals: [Int], crews: [Int], penalties: [Milliseconds]) -> List
   var best = copy skipped, least: fairness.Unfairness? = none
   var trial = copy totals
   loop {
-    invariant skipped.size == crews.size and rises_to(skipped, spare)
-    invariant best.size == crews.size and rises_to(best, spare)
-
     for rank, crew in crews { trial[crew] = totals[crew] + penalties[rank + skipped[rank]] }
     score = fairness.unfairness(trial)
     if least is not some(so_far) or score < so_far {

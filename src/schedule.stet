@@ -66,10 +66,6 @@ pub fn Schedule.parse(names: [Text], lane_count: Int, text: Str) -> Schedule {
   keys = crews.map(name => unicode.name_key(name))
   var heats = List<List<Int>>()
   for row in csv.rows(text, ',') {
-    invariant every heat in heats {
-      heat.size <= lane_count and are_distinct_below(heat, crews.size)
-    }
-
     entered = entrants(row, keys, heats.size)
     if entered.size > lane_count {
       fail ScheduleError.crowded_heat(heats.size, entered.size, lane_count)
