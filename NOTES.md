@@ -18,3 +18,21 @@
 4. A lane's penalty is the same however the crews are ordered.
 5. The same seed and inputs produce the same draw.
 6. No draw is made for a course with a lane that can't be rowed.
+
+## Other rules
+- All crews row at the same speed, down the middle of lanes that are 13.5 m wide. They steer into a
+  cross current to hold their lane, which slows them whichever side it comes from.
+- The current is sampled every half meter. A lane can't be rowed if at any such point the boat can't
+  both hold it and make headway.
+- A lane's time is rounded to a millisecond, and one over 49 days is refused.
+- A seed's river flows toward the finish at about 0.3 m/s, and is the same for any length or number
+  of lanes. The seed only picks the river: the search itself is the same on every run.
+- Any lane may be left empty, even one between two crews, if that's fairer.
+- Listing the crews in another order may change who gets which lanes.
+- Names are compared without regard to case or spaces at either end, and can't contain a comma. A
+  blank or repeated name is refused.
+- A schedule is refused if a heat has an unknown crew, a crew twice or more crews than lanes, or if
+  a crew is in no heat. Blank cells and rows are passed over.
+- Readings are refused if there are none, if a column is unknown, or if two are at the same point.
+  Those beyond the course's ends or its last lane are accepted, so one survey serves a smaller course.
+- There's no limit on lanes, crews or heats but memory. A run that exhausts it exits with 102.
