@@ -152,3 +152,194 @@ test "a bad schedule is refused" with scenarios {
       == refused(`heat 2 has "D", which isn't one of the crews`)
   })
 }
+
+test "five crews in five heats rotate through five of six lanes" with scenarios {
+  with_tool(() => {
+    outcome =
+      run_command("--length 2000 --lanes 6 --crews Avon,Cam,Dee,Exe,Fal --heats 5 --seed 28")
+    expected = """
+      Lane  Time (s)  Penalty (s)
+         1   376.365        5.232
+         2   371.133        0.000
+         3   373.075        1.942
+         4   378.792        7.659
+         5   382.994       11.861
+         6   385.645       14.512
+
+      Heat  Lane 1  Lane 2  Lane 3  Lane 4  Lane 5  Lane 6
+         1  Avon    Cam     Dee     Exe     Fal     -
+         2  Fal     Avon    Cam     Dee     Exe     -
+         3  Exe     Fal     Avon    Cam     Dee     -
+         4  Dee     Exe     Fal     Avon    Cam     -
+         5  Cam     Dee     Exe     Fal     Avon    -
+
+      Crew  Total penalty (s)
+      Avon             26.694
+      Cam              26.694
+      Dee              26.694
+      Exe              26.694
+      Fal              26.694
+
+      Spread: 0.000 s (a simple rotation gives 0.000 s)
+
+      """
+    expect outcome == CommandResult { stdout: expected }
+  })
+}
+
+test "six crews in six heats rotate through six of eight lanes" with scenarios {
+  with_tool(() => {
+    rows = "1,0,0.21\n2,0,0.27\n3,0,0.34\n4,0,0.38\n5,0,0.37\n6,0,0.31\n7,0,0.24\n8,0,0.12\n"
+    write_file("river.csv", "lane,distance,along\n{rows}")
+    regatta = "--length 2000 --lanes 8 --crews Avon,Cam,Dee,Exe,Fal,Ouse --heats 6"
+    outcome = run_command("{regatta} --readings river.csv")
+    expected = """
+      Lane  Time (s)  Penalty (s)
+         1   383.877       12.130
+         2   379.507        7.760
+         3   374.532        2.785
+         4   371.747        0.000
+         5   372.439        0.692
+         6   376.648        4.901
+         7   381.679        9.932
+         8   390.625       18.878
+
+      Heat  Lane 1  Lane 2  Lane 3  Lane 4  Lane 5  Lane 6  Lane 7  Lane 8
+         1  Avon    Cam     Dee     Exe     Fal     Ouse    -       -
+         2  Ouse    Avon    Cam     Dee     Exe     Fal     -       -
+         3  Fal     Ouse    Avon    Cam     Dee     Exe     -       -
+         4  Exe     Fal     Ouse    Avon    Cam     Dee     -       -
+         5  Dee     Exe     Fal     Ouse    Avon    Cam     -       -
+         6  Cam     Dee     Exe     Fal     Ouse    Avon    -       -
+
+      Crew  Total penalty (s)
+      Avon             28.268
+      Cam              28.268
+      Dee              28.268
+      Exe              28.268
+      Fal              28.268
+      Ouse             28.268
+
+      Spread: 0.000 s (a simple rotation gives 0.000 s)
+
+      """
+    expect outcome == CommandResult { stdout: expected }
+  })
+}
+
+test "a rotation through the largest heat's lanes is the draw if it has no spread" with scenarios {
+  with_tool(() => {
+    write_file("heats.csv", "Avon,Cam\nAvon,Dee\nCam,Dee\n")
+    write_file("river.csv", "lane,distance,along\n1,0,0.3\n2,0,0.2\n3,0,0.25\n4,0,0.1\n")
+    regatta = "--length 2000 --lanes 4 --crews Avon,Cam,Dee --schedule heats.csv"
+    outcome = run_command("{regatta} --readings river.csv")
+    expected = """
+      Lane  Time (s)  Penalty (s)
+         1   377.358        0.000
+         2   384.615        7.257
+         3   380.952        3.594
+         4   392.157       14.799
+
+      Heat  Lane 1  Lane 2  Lane 3  Lane 4
+         1  Avon    Cam     -       -
+         2  Dee     Avon    -       -
+         3  Cam     Dee     -       -
+
+      Crew  Total penalty (s)
+      Avon              7.257
+      Cam               7.257
+      Dee               7.257
+
+      Spread: 0.000 s (a simple rotation gives 0.000 s)
+
+      """
+    expect outcome == CommandResult { stdout: expected }
+  })
+}
+
+test "if neither rotation has a spread, the one through all the lanes is the draw" with scenarios {
+  with_tool(() => {
+    write_file("river.csv", "lane,distance,along\n1,0,0.3\n2,0,0.2\n3,0,0.1\n")
+    regatta = "--length 2000 --lanes 3 --crews Avon,Cam --heats 6"
+    outcome = run_command("{regatta} --readings river.csv")
+    expected = """
+      Lane  Time (s)  Penalty (s)
+         1   377.358        0.000
+         2   384.615        7.257
+         3   392.157       14.799
+
+      Heat  Lane 1  Lane 2  Lane 3
+         1  Avon    Cam     -
+         2  -       Avon    Cam
+         3  Cam     -       Avon
+         4  Avon    Cam     -
+         5  -       Avon    Cam
+         6  Cam     -       Avon
+
+      Crew  Total penalty (s)
+      Avon             44.112
+      Cam              44.112
+
+      Spread: 0.000 s (a simple rotation gives 0.000 s)
+
+      """
+    expect outcome == CommandResult { stdout: expected }
+  })
+}
+
+test "a draw uses a spare lane where that's fairer than either rotation" with scenarios {
+  with_tool(() => {
+    write_file("heats.csv", "Avon,Dee\nDee,Cam\n")
+    write_file("river.csv", "lane,distance,along\n1,0,0.3\n2,0,0.4\n3,0,0.12\n")
+    regatta = "--length 2000 --lanes 3 --crews Avon,Cam,Dee --schedule heats.csv"
+    outcome = run_command("{regatta} --readings river.csv")
+    expected = """
+      Lane  Time (s)  Penalty (s)
+         1   377.358        6.988
+         2   370.370        0.000
+         3   390.625       20.255
+
+      Heat  Lane 1  Lane 2  Lane 3
+         1  Dee     -       Avon
+         2  Dee     -       Cam
+
+      Crew  Total penalty (s)
+      Avon             20.255  unluckiest
+      Cam              20.255  unluckiest
+      Dee              13.976  luckiest
+
+      Spread: 6.279 s (a simple rotation gives 6.988 s)
+
+      """
+    expect outcome == CommandResult { stdout: expected }
+  })
+}
+
+test "the last line gives the rotation through all the lanes where that's the fairer one"
+    with scenarios {
+  with_tool(() => {
+    write_file("heats.csv", "Dee,Cam\nAvon,Cam\n")
+    write_file("river.csv", "lane,distance,along\n1,0,0.17\n2,0,0.21\n3,0,0.26\n")
+    regatta = "--length 2000 --lanes 3 --crews Avon,Cam,Dee --schedule heats.csv"
+    outcome = run_command("{regatta} --readings river.csv")
+    expected = """
+      Lane  Time (s)  Penalty (s)
+         1   386.847        6.619
+         2   383.877        3.649
+         3   380.228        0.000
+
+      Heat  Lane 1  Lane 2  Lane 3
+         1  Dee     Cam     -
+         2  Avon    Cam     -
+
+      Crew  Total penalty (s)
+      Avon              6.619  luckiest
+      Cam               7.298  unluckiest
+      Dee               6.619  luckiest
+
+      Spread: 0.679 s (a simple rotation gives 2.970 s)
+
+      """
+    expect outcome == CommandResult { stdout: expected }
+  })
+}
