@@ -18,7 +18,10 @@ const shuffle_seed = 1
 pub fn fair_draw(plan: Schedule, penalties: [Milliseconds]) -> Draw {
   proved require penalties.size == plan.lane_count
   claim draw.is_valid(plan, result)
-  claim draw.spread(plan, penalties, result) <= draw.spread(plan, penalties, draw.rotation(plan))
+  claim draw.spread(plan, penalties, result)
+    <= draw.spread(plan, penalties, draw.full_rotation(plan))
+  claim draw.spread(plan, penalties, result)
+    <= draw.spread(plan, penalties, draw.narrow_rotation(plan))
 
   search(plan, penalties, shuffle_count(plan))
 }
@@ -26,11 +29,14 @@ pub fn fair_draw(plan: Schedule, penalties: [Milliseconds]) -> Draw {
 fn search(plan: Schedule, penalties: [Milliseconds], shuffles: Int) -> Draw {
   proved require penalties.size == plan.lane_count
   claim draw.is_valid(plan, result)
-  claim draw.spread(plan, penalties, result) <= draw.spread(plan, penalties, draw.rotation(plan))
+  claim draw.spread(plan, penalties, result)
+    <= draw.spread(plan, penalties, draw.full_rotation(plan))
+  claim draw.spread(plan, penalties, result)
+    <= draw.spread(plan, penalties, draw.narrow_rotation(plan))
 
   // The rotation is the draw to beat, so the result is never worse than it.
-  var best = draw.rotation(plan)
-  best = fairer(plan, penalties, best, refined(plan, penalties, draw.rotation(plan)))
+  var best = draw.full_rotation(plan)
+  best = fairer(plan, penalties, best, refined(plan, penalties, draw.full_rotation(plan)))
   best = fairer(plan, penalties, best, refined(plan, penalties, heat_by_heat(plan, penalties)))
 
   var rng = random.new(shuffle_seed)

@@ -32,13 +32,24 @@ fn check_rules(plan: Schedule, penalties: [Milliseconds]) {
     expect lanes[heat].all(lane => 0 <= lane < penalties.size)
   }
 
-  expect spread_of(plan, penalties, (heat, entry) => lanes[heat][entry])
-    <= spread_of(plan, penalties, (heat, entry) => (heat + entry) % penalties.size)
+  // If both rotations have no spread, the first of these is the draw.
+  largest = plan.heats.map(crews => crews.size).max() else panic("there's a heat")
+  for width in [penalties.size, largest] {
+    to_beat = spread_of(plan, penalties, (heat, entry) => (heat + entry) % width)
+    expect spread_of(plan, penalties, (heat, entry) => lanes[heat][entry]) <= to_beat
+    if to_beat == 0 {
+      for heat, drawn in lanes {
+        for entry, lane in drawn { expect lane == (heat + entry) % width }
+      }
+
+      return
+    }
+  }
 }
 
 type Few = Int where 1 <= it <= 6
 
-test "each crew gets a lane of its own, and the spread is no worse than a rotation's" (
+test "each crew gets a lane of its own, and the spread is no worse than either rotation's" (
   costs: [u32; 6],
   lane_count: Few,
   crew_count: Few,

@@ -13,17 +13,22 @@ pub spec fn is_valid(plan: Schedule, draw: [List<Int>]) -> Bool {
   }
 }
 
-// The simple rotation: crews take the lanes in order, starting one lane further on in each heat.
-pub fn rotation(plan: Schedule) -> Draw {
+// Crews take the first `width` lanes in order, starting one lane further on in each heat.
+pub fn rotation(plan: Schedule, width: Int) -> Draw {
+  proved require every crews in plan.heats { crews.size <= width <= plan.lane_count }
   claim is_valid(plan, result)
   claim every heat, lanes in result {
-    every entry, lane in lanes { lane == (heat + entry) % plan.lane_count }
+    every entry, lane in lanes { lane == (heat + entry) % width }
   }
 
   List.filled_by(plan.heats.size, heat => {
-    List.filled_by(plan.heats[heat].size, entry => (heat + entry) % plan.lane_count)
+    List.filled_by(plan.heats[heat].size, entry => (heat + entry) % width)
   })
 }
+
+// The two simple rotations go through all the lanes, and through just as many as the heats need.
+pub fn full_rotation(plan: Schedule) -> Draw { rotation(plan, plan.lane_count) }
+pub fn narrow_rotation(plan: Schedule) -> Draw { rotation(plan, plan.largest_heat()) }
 
 // Returns each crew's total penalty, in milliseconds.
 pub fn totals(plan: Schedule, penalties: [Milliseconds], draw: Draw) -> List<Int> {

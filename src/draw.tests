@@ -1,5 +1,10 @@
 test "a rotation wraps around, and goes through spare lanes" {
   plan = Schedule.all_race(["Avon", "Cam"], 3, 4)
-  expect rotation(plan) == [[0, 1], [1, 2], [2, 0], [0, 1]]
-  expect totals(plan, [100, 0, 7], rotation(plan)) == [207, 107]
+  expect full_rotation(plan) == [[0, 1], [1, 2], [2, 0], [0, 1]]
+  expect totals(plan, [100, 0, 7], full_rotation(plan)) == [207, 107]
+}
+
+test "a narrow rotation wraps around after the largest heat's lanes" {
+  plan = Schedule.parse(["A", "B", "C"], 5, "A,B\nC,A,B\nC\nB,C")
+  expect narrow_rotation(plan) == [[0, 1], [1, 2, 0], [2], [0, 1]]
 }

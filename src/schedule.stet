@@ -83,6 +83,14 @@ pub fn Schedule.parse(names: [Text], lane_count: Int, text: Str) -> Schedule {
   Schedule { crews, lane_count, heats }
 }
 
+// Returns the number of crews in the largest heat.
+pub fn Schedule.largest_heat(self) -> Int {
+  claim every heat in @heats { heat.size <= result }
+  claim @heats.is_empty() or any heat in @heats { heat.size == result }
+
+  @heats.map(heat => heat.size).max() else 0
+}
+
 // Returns the crews that one row names. `keys` has the key of each crew's name.
 fn entrants(row: [Text], keys: [Text], heat: Int) -> List<Int> {
   claim if succeeds { are_distinct_below(result, keys.size) }
