@@ -30,6 +30,11 @@ Build it with `stet build -o fairlanes`, and run it:
 `-` in the draw is an empty lane. It exits with 2 if the input is refused, and with 3 if the output
 couldn't be written.
 
+In a simple rotation, heat 1's crews take lanes 1, 2, 3 and so on, in the order that they're listed
+for the heat. Each later heat starts one lane further on, and wraps around. There are two: one goes
+through all the lanes, and the other through just as many as the largest heat has crews. The last
+line gives the smaller of their spreads.
+
 ## Your own heats and readings
 With `--heats N`, every crew races in every heat. Otherwise, `--schedule` names a CSV file with a
 row of crews for each heat, and no header.
@@ -53,7 +58,7 @@ reading or the last measured lane, it stays the same.
 
 ## What's proved
 - In every heat, each racing crew gets exactly one lane, and no lane gets two crews.
-- The spread is never worse than that of a simple rotation through the lanes.
+- The spread is never worse than that of either simple rotation.
 - A crew's total is the sum of its lanes' penalties, and the spread is the largest total less the
   smallest.
 - Given the lanes' times, a lane's penalty is the time that it loses to the fastest.

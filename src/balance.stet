@@ -15,15 +15,31 @@ const max_shuffles = 2000
 const shuffle_budget = 2_000_000
 const shuffle_seed = 1
 
-pub fn fair_draw(plan: Schedule, penalties: [Milliseconds]) -> Draw {
+pub fn fair_draw(
+  plan: Schedule,
+  penalties: [Milliseconds],
+  shuffle_limit: Int = max_shuffles,
+) -> Draw {
   proved require penalties.size == plan.lane_count
   claim draw.is_valid(plan, result)
   claim draw.spread(plan, penalties, result)
     <= draw.spread(plan, penalties, draw.full_rotation(plan))
   claim draw.spread(plan, penalties, result)
     <= draw.spread(plan, penalties, draw.narrow_rotation(plan))
+  claim if draw.spread(plan, penalties, draw.full_rotation(plan)) == 0 {
+    result == draw.full_rotation(plan)
+  } else if draw.spread(plan, penalties, draw.narrow_rotation(plan)) == 0 {
+    result == draw.narrow_rotation(plan)
+  }
 
-  search(plan, penalties, shuffle_count(plan))
+  simple = draw.best_rotation(plan, penalties)
+  to_beat = draw.spread(plan, penalties, simple)
+  if to_beat == 0 { return simple }
+
+  // Organizers publish their draws, so the search's stands unless a rotation is strictly fairer.
+  found = search(plan, penalties, min(shuffle_limit, affordable_shuffles(plan)))
+  if draw.spread(plan, penalties, found) <= to_beat { return found }
+  fairer(plan, penalties, simple, refined(plan, penalties, simple))
 }
 
 fn search(plan: Schedule, penalties: [Milliseconds], shuffles: Int) -> Draw {
@@ -31,10 +47,7 @@ fn search(plan: Schedule, penalties: [Milliseconds], shuffles: Int) -> Draw {
   claim draw.is_valid(plan, result)
   claim draw.spread(plan, penalties, result)
     <= draw.spread(plan, penalties, draw.full_rotation(plan))
-  claim draw.spread(plan, penalties, result)
-    <= draw.spread(plan, penalties, draw.narrow_rotation(plan))
 
-  // The rotation is the draw to beat, so the result is never worse than it.
   var best = draw.full_rotation(plan)
   best = fairer(plan, penalties, best, refined(plan, penalties, draw.full_rotation(plan)))
   best = fairer(plan, penalties, best, refined(plan, penalties, heat_by_heat(plan, penalties)))
@@ -48,10 +61,10 @@ fn search(plan: Schedule, penalties: [Milliseconds], shuffles: Int) -> Draw {
 }
 
 // A larger regatta gets fewer shuffles, since each takes longer to refine.
-fn shuffle_count(plan: Schedule) -> Int {
+fn affordable_shuffles(plan: Schedule) -> Int {
   // Matching a heat scores all the crews once for each move of a crew into a spare lane.
   moves = plan.heats.sum(crews => 1 + crews.size * (plan.lane_count - crews.size))
-  min(max_shuffles, shuffle_budget / (moves * plan.crews.size))
+  shuffle_budget / (moves * plan.crews.size)
 }
 
 fn fairer(plan: Schedule, penalties: [Milliseconds], take held: Draw, take rival: Draw) -> Draw {

@@ -25,7 +25,7 @@ fn drawn_spread(plan: Schedule, penalties: [Milliseconds]) -> Int {
 
 // A few shuffles are enough to try every part of the search, and leave it far from the best draw.
 fn check_rules(plan: Schedule, penalties: [Milliseconds]) {
-  lanes = search(plan, penalties, 3)
+  lanes = fair_draw(plan, penalties, shuffle_limit: 3)
   expect lanes.size == plan.heats.size
   for heat, crews in plan.heats {
     expect lanes[heat].size == crews.size and Set.of(lanes[heat]).size == crews.size
@@ -64,6 +64,14 @@ test "two heats cancel out an even slope, which a rotation doesn't" {
 
 test "as many heats as lanes leave no spread" {
   expect drawn_spread(all_race(5, 5, 5), [0, 13, 170, 1900, 2300]) == 0
+}
+
+// The narrow rotation evens out the six full heats, and then costs A 1 ms that lane 7 wouldn't.
+test "a rotation that beats the search is refined, and may then use a spare lane" {
+  plan = Schedule.parse(["A", "B", "C", "D", "E", "F"], 8, "A,B,C,D,E,F\n".repeat(6) + "A")
+  penalties: [Milliseconds; 8] = [1, 7760, 2785, 12_130, 692, 4901, 0, 18_878]
+  expect draw.spread(plan, penalties, search(plan, penalties, max_shuffles)) > 1
+  expect drawn_spread(plan, penalties) == 0
 }
 
 fn arrangements(crew_count: Int, lane_count: Int) -> List<List<Int>> {

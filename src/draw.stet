@@ -30,6 +30,19 @@ pub fn rotation(plan: Schedule, width: Int) -> Draw {
 pub fn full_rotation(plan: Schedule) -> Draw { rotation(plan, plan.lane_count) }
 pub fn narrow_rotation(plan: Schedule) -> Draw { rotation(plan, plan.largest_heat()) }
 
+// Returns the simple rotation with the smaller spread, which is the full one if they tie.
+pub fn best_rotation(plan: Schedule, penalties: [Milliseconds]) -> Draw {
+  claim is_valid(plan, result)
+  claim spread(plan, penalties, result) == min(
+    spread(plan, penalties, full_rotation(plan)),
+    spread(plan, penalties, narrow_rotation(plan)),
+  )
+
+  full = full_rotation(plan)
+  narrow = narrow_rotation(plan)
+  if spread(plan, penalties, narrow) < spread(plan, penalties, full) { narrow } else { full }
+}
+
 // Returns each crew's total penalty, in milliseconds.
 pub fn totals(plan: Schedule, penalties: [Milliseconds], draw: Draw) -> List<Int> {
   claim result.size == plan.crews.size

@@ -15,10 +15,10 @@ pub fn render(
 ) -> Text {
   proved require draw.is_valid(plan, lanes)
   proved require draw.spread(plan, penalties, lanes)
-    <= draw.spread(plan, penalties, draw.full_rotation(plan))
+    <= draw.spread(plan, penalties, draw.best_rotation(plan, penalties))
 
   totals = draw.totals(plan, penalties, lanes)
-  rotation_spread = draw.spread(plan, penalties, draw.full_rotation(plan))
+  rotation_spread = draw.spread(plan, penalties, draw.best_rotation(plan, penalties))
   sections = [
     lane_table(times, penalties),
     heat_table(plan, lanes),

@@ -1,6 +1,6 @@
 test "a report shows the lanes, the heats, the totals and the spread" {
-  plan = Schedule.all_race(["Avon", "Côte d'Or"], 3, 2)
-  expect render(plan, [61_500, 60_000, 60_020], [1500, 0, 20], [[0, 1], [2, 0]]) == """
+  plan = Schedule.parse(["Avon", "Côte d'Or"], 3, "Avon,Côte d'Or\nCôte d'Or,Avon")
+  expect render(plan, [61_500, 60_000, 60_020], [1500, 0, 20], [[0, 1], [0, 2]]) == """
     Lane  Time (s)  Penalty (s)
        1    61.500        1.500
        2    60.000        0.000
@@ -14,7 +14,7 @@ test "a report shows the lanes, the heats, the totals and the spread" {
     Avon                   1.520  unluckiest
     Côte d'Or              1.500  luckiest
 
-    Spread: 0.020 s (a simple rotation gives 1.480 s)
+    Spread: 0.020 s (a simple rotation gives 1.520 s)
 
     """
 }

@@ -47,7 +47,8 @@ awk '
     expect(NF == 9 && taken == size, "only the racing crews have lanes")
     for (i = 1; i <= size; i++) {
       expect(lanes_held[$1, entered[i]] == 1, "each crew has one lane")
-      rotated[entered[i]] += penalty[($1 + i - 2) % 8 + 1]
+      full[entered[i]] += penalty[($1 + i - 2) % 8 + 1]
+      narrow[entered[i]] += penalty[($1 + i - 2) % 7 + 1]
     }
   }
   table == "Crew" { crews_seen++; expect(ms($2) == drawn[$1], "a total adds up") }
@@ -55,8 +56,9 @@ awk '
   END {
     expect(heats_seen == heat_count && crews_seen == 1000, "every heat and crew is printed")
     expect(printed == spread(drawn), "the spread is right")
-    expect(printed_rotation == spread(rotated), "the spread of the rotation is right")
-    expect(printed < printed_rotation, "the draw beats the rotation")
+    to_beat = spread(narrow) < spread(full) ? spread(narrow) : spread(full)
+    expect(printed_rotation == to_beat, "the spread of the fairer rotation is right")
+    expect(printed < printed_rotation, "the draw beats both rotations")
     exit failed
   }
 ' heats.csv out
