@@ -343,3 +343,13 @@ test "the last line gives the rotation through all the lanes where that's the fa
     expect outcome == CommandResult { stdout: expected }
   })
 }
+
+test "five heats of five crews even out, in whatever order each lists them" with scenarios {
+  with_tool(() => {
+    write_file("heats.csv", "B,C,A,E,D\nC,E,B,D,A\nC,B,E,D,A\nA,D,B,E,C\nC,D,E,B,A\n")
+    outcome =
+      run_command("--length 2000 --lanes 6 --crews A,B,C,D,E --schedule heats.csv --seed 14")
+    expect outcome.exit_code == 0
+    expect outcome.stdout.ends_with("Spread: 0.000 s (a simple rotation gives 4.783 s)\n")
+  })
+}
