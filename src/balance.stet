@@ -32,6 +32,8 @@ pub fn fair_draw(
     result == draw.narrow_rotation(plan)
   }
 
+  claim if plan.has_whole_cycles() { draw.spread(plan, penalties, result) == 0 }
+
   simple = draw.best_rotation(plan, penalties)
   to_beat = draw.spread(plan, penalties, simple)
   if to_beat == 0 { return simple }

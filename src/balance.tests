@@ -115,3 +115,23 @@ test "the rules also hold where crews sit out some heats" (
   text = heats.map(heat => heat.map(crew => "{crew}").join(",")).join("\n")
   check_rules(Schedule.parse(names, lane_count, text), costs[..lane_count])
 }
+
+test "whole cycles of heats leave no spread, whatever the order and the spare lanes" (
+  costs: [u32; 12],
+  crew_count: Few,
+  cycles: Few,
+  seed: u64,
+) {
+  lane_count = crew_count + each(0, 1, 2, 6)
+  names = List.filled_by(crew_count, crew => "{crew}")
+  var rng = random.new(seed), order = copy names, text = ""
+  for _ in 0..crew_count * cycles {
+    rng.shuffle(edit order)
+    text.add("{order.join(",")}\n")
+  }
+
+  plan = Schedule.parse(names, lane_count, text)
+  check_rules(plan, costs[..lane_count])
+  lanes = fair_draw(plan, costs[..lane_count], shuffle_limit: 3)
+  expect spread_of(plan, costs[..lane_count], (heat, entry) => lanes[heat][entry]) == 0
+}

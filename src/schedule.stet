@@ -91,6 +91,13 @@ pub fn Schedule.largest_heat(self) -> Int {
   @heats.map(heat => heat.size).max() else 0
 }
 
+// Every crew races in every heat, and the number of heats is a multiple of the number of crews.
+pub fn Schedule.has_whole_cycles(self) -> Bool {
+  @crews.size > 0
+    and @heats.size % @crews.size == 0
+    and @heats.all(heat => heat.size == @crews.size)
+}
+
 // Returns the crews that one row names. `keys` has the key of each crew's name.
 fn entrants(row: [Text], keys: [Text], heat: Int) -> List<Int> {
   claim if succeeds { are_distinct_below(result, keys.size) }
