@@ -1,7 +1,10 @@
 # Notes
 
 ## Open questions
-None.
+- **Does a full course also get a spread of 0 from whole cycles of heats?** The ticket on spare lanes
+  says that rule 7 must hold, and also that a full course's report stays as it was. They clash where
+  a schedule lists the same crews in differing orders, and the search misses 0, as it often does with
+  seven crews or more. Rule 7 wins on just those inputs.
 
 ## Rules that must always hold
 1. In every heat, each racing crew gets exactly one lane, and no lane gets two crews.
@@ -11,6 +14,8 @@ None.
 4. A lane's penalty is the same however the crews are ordered.
 5. The same seed and inputs produce the same draw.
 6. No draw is made for a course with a lane that can't be rowed.
+7. When every crew races in every heat, and the number of heats is a multiple of the number of
+   crews, the spread is 0, however many lanes are spare and in whatever order a heat lists its crews.
 
 ## Other rules
 - A penalty is the time lost to the fastest lane. So where crews race different numbers of heats, a

@@ -58,7 +58,10 @@ reading or the last measured lane, it stays the same.
 
 ## What's proved
 - In every heat, each racing crew gets exactly one lane, and no lane gets two crews.
-- The spread is never worse than that of either simple rotation.
+- The spread is never worse than that of either simple rotation, and a rotation with no spread is
+  itself the draw.
+- When every crew races in every heat, and the number of heats is a multiple of the number of crews,
+  the spread is 0, however many lanes are spare.
 - A crew's total is the sum of its lanes' penalties, and the spread is the largest total less the
   smallest.
 - Given the lanes' times, a lane's penalty is the time that it loses to the fastest.

@@ -38,8 +38,13 @@ pub fn fair_draw(
   to_beat = draw.spread(plan, penalties, simple)
   if to_beat == 0 { return simple }
 
-  // Organizers publish their draws, so the search's stands unless a rotation is strictly fairer.
+  // Organizers publish their draws, so the search's stands unless another is strictly fairer.
   found = search(plan, penalties, min(shuffle_limit, affordable_shuffles(plan)))
+  if plan.has_whole_cycles() and draw.spread(plan, penalties, found) > 0 {
+    proof draw.turns_leave_no_spread(plan, penalties)
+    return draw.taking_turns(plan)
+  }
+
   if draw.spread(plan, penalties, found) <= to_beat { return found }
   fairer(plan, penalties, simple, refined(plan, penalties, simple))
 }

@@ -135,3 +135,20 @@ test "whole cycles of heats leave no spread, whatever the order and the spare la
   lanes = fair_draw(plan, costs[..lane_count], shuffle_limit: 3)
   expect spread_of(plan, costs[..lane_count], (heat, entry) => lanes[heat][entry]) == 0
 }
+
+test "whole cycles leave no spread on a full course, even where the search misses that" {
+  names = "ABCDEFG".char_list().map(letter => "{letter}")
+  rows = ["DAEGBFC", "EACGBFD", "EABCDFG", "CFDBAEG", "DCBGEFA", "DEABFCG", "EGCDFAB"]
+  text = rows.map(row => row.char_list().map(letter => "{letter}").join(",")).join("\n")
+  plan = Schedule.parse(names, 7, text)
+  penalties: [Milliseconds; 7] = [822, 1645, 1639, 3036, 1014, 0, 3579]
+  expect draw.spread(plan, penalties, search(plan, penalties, max_shuffles)) > 0
+  expect drawn_spread(plan, penalties) == 0
+}
+
+test "a draw that the search has already evened out stands" {
+  plan = Schedule.parse(["A", "B", "C"], each(3, 4), "A,B,C\nC,A,B\nB,A,C")
+  penalties: [Milliseconds] = [u32(700), 0, 2300, 160][..plan.lane_count]
+  expect fair_draw(plan, penalties) == search(plan, penalties, max_shuffles)
+  expect fair_draw(plan, penalties) != draw.taking_turns(plan)
+}

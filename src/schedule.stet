@@ -93,6 +93,17 @@ pub fn Schedule.largest_heat(self) -> Int {
 
 // Every crew races in every heat, and the number of heats is a multiple of the number of crews.
 pub fn Schedule.has_whole_cycles(self) -> Bool {
+  claim result
+    == (@crews.size > 0 and @heats.size % @crews.size == 0 and every heat in @heats {
+      every crew in 0..@crews.size { heat.has(crew) }
+    })
+
+  prove every heat in @heats {
+    (heat.size == @crews.size) == every crew in 0..@crews.size { heat.has(crew) }
+  } by {
+    full_heat(heat, @crews.size)
+  }
+
   @crews.size > 0
     and @heats.size % @crews.size == 0
     and @heats.all(heat => heat.size == @crews.size)
@@ -126,4 +137,15 @@ fn crew_names(names: [Text]) -> List<Text> {
   }
 
   crews
+}
+
+// A heat has as many crews as the regatta just when it has every one of them.
+proof fn full_heat(heat: [Int], crew_count: Int) {
+  require crew_count >= 0, are_distinct_below(heat, crew_count)
+  claim (heat.size == crew_count) == every crew in 0..crew_count { heat.has(crew) }
+
+  pigeonhole_in_range(heat, crew => crew, 0, crew_count)
+  if every crew in 0..crew_count { heat.has(crew) } {
+    pigeonhole(range_list(0, crew_count), crew => crew, heat)
+  }
 }
