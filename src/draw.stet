@@ -149,16 +149,7 @@ proof fn penalty_at(entry: Int, crews: [Int], lanes: [Int], penalties: [u32]) {
   claim penalty_of(crews[entry], crews, lanes, penalties) == (penalties.get(lanes[entry]) else 0)
 
   earlier = crews[..crews.size - 1]
-  if entry < earlier.size {
-    penalty_at(entry, earlier, lanes, penalties)
-  } else {
-    sits_out(crews[entry], earlier, lanes, penalties)
-  }
-}
-
-proof fn sits_out(crew: Int, crews: [Int], lanes: [Int], penalties: [u32]) {
-  require not crews.has(crew)
-  claim penalty_of(crew, crews, lanes, penalties) == 0
+  if entry < earlier.size { penalty_at(entry, earlier, lanes, penalties) }
 }
 
 proof fn any_start_is_alike(first: Int, count: Int, width: Int, penalties: [u32]) {
