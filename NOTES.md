@@ -22,8 +22,6 @@
   crew with fewer heats tends to get slower lanes, since it's the totals that are evened out.
 - The program never picks a crew's opponents, so a bare number of heats is refused if there are more
   crews than lanes.
-- A rotation with no spread is itself the draw. If both have none, it's the one through all the
-  lanes.
 - All crews row at the same speed, down the middle of lanes that are 13.5 m wide. They steer into a
   cross current to hold their lane, which slows them whichever side it comes from.
 - The current is sampled every half meter. A lane can't be rowed if at any such point the boat can't

@@ -58,8 +58,9 @@ reading or the last measured lane, it stays the same.
 
 ## What's proved
 - In every heat, each racing crew gets exactly one lane, and no lane gets two crews.
-- The spread is never worse than that of either simple rotation, and a rotation with no spread is
-  itself the draw.
+- The spread is never worse than that of either simple rotation.
+- A rotation with no spread is itself the draw. If both have none, it's the one through all the
+  lanes.
 - When every crew races in every heat, and the number of heats is a multiple of the number of crews,
   the spread is 0, however many lanes are spare.
 - A crew's total is the sum of its lanes' penalties, and the spread is the largest total less the
