@@ -22,8 +22,31 @@ pub fn CourseError.message(self) -> Text {
   }
 }
 
+// The boat is faster than the cross current, and what's left of its speed once it has steered into
+// that carries it toward the finish.
+pub spec fn can_row(boat_speed: F64, current: Vector) -> Bool {
+  drift = current.across / boat_speed
+  drift.abs() < 1.0 and (1.0 - drift * drift).sqrt() * boat_speed + current.along > 0.0
+}
+
+// The boat can row at every half meter of the lane, including the start and the finish.
+pub spec fn Course.can_row_lane(self, lane: Int, current_at: fn(Vector) -> Vector) -> Bool {
+  can_row(@boat_speed, current_at(layout.point(lane, 0.0))) and every meter in 0..@length {
+    can_row(@boat_speed, current_at(layout.point(lane, F64(meter) + 0.5)))
+      and can_row(@boat_speed, current_at(layout.point(lane, F64(meter + 1))))
+  }
+}
+
 // Returns the time to row each lane. `current_at` gives the current at a position.
 pub fn Course.lane_times(self, current_at: fn(Vector) -> Vector) -> List<Milliseconds> {
+  claim if succeeds {
+    result.size == @lane_count and every lane in 0..@lane_count { @can_row_lane(lane, current_at) }
+  }
+
+  claim every lane: Int {
+    if fails :too_strong(lane, _) { not @can_row_lane(lane, current_at) }
+  }
+
   var times = List<Milliseconds>()
   for lane in 0..@lane_count { times.push(@lane_time(lane, current_at)) }
   times
@@ -42,14 +65,16 @@ pub fn penalties(times: [Milliseconds]) -> List<Milliseconds> {
 
 // Integrates the boat's pace along the middle of the lane, by Simpson's rule on each meter.
 fn Course.lane_time(self, lane: Int, current_at: fn(Vector) -> Vector) -> Milliseconds {
-  step = Vector { along: 1.0, across: 0.0 }
-  var position = layout.lane_start(lane), seconds = 0.0
-  var before = @pace(lane, position, current_at)
-  for _ in 0..@length {
-    middle = @pace(lane, position + step / 2, current_at)
-    after = @pace(lane, position + step, current_at)
+  claim if succeeds { @can_row_lane(lane, current_at) }
+  claim every blocked: Int {
+    if fails :too_strong(blocked, _) { blocked == lane and not @can_row_lane(lane, current_at) }
+  }
+
+  var before = @pace(lane, 0.0, current_at), seconds = 0.0
+  for meter in 0..@length {
+    middle = @pace(lane, F64(meter) + 0.5, current_at)
+    after = @pace(lane, F64(meter + 1), current_at)
     seconds += (before + 4.0 * middle + after) / 6.0
-    position += step
     before = after
   }
 
@@ -57,11 +82,11 @@ fn Course.lane_time(self, lane: Int, current_at: fn(Vector) -> Vector) -> Millis
   u32.of(rounded) else fail CourseError.too_slow(lane)
 }
 
-// Returns the seconds that a meter takes at this position.
-fn Course.pace(self, lane: Int, position: Vector, current_at: fn(Vector) -> Vector) -> F64 {
-  velocity = ground_velocity(@boat_speed, current_at(position)) else {
-    distance = position.along.round().to_int() else panic("the position is on the course")
-    fail CourseError.too_strong(lane, distance)
+// Returns the seconds that a meter takes at this distance from the start.
+fn Course.pace(self, lane: Int, distance: F64, current_at: fn(Vector) -> Vector) -> F64 {
+  velocity = ground_velocity(@boat_speed, current_at(layout.point(lane, distance))) else {
+    meters = distance.round().to_int() else panic("the position is on the course")
+    fail CourseError.too_strong(lane, meters)
   }
 
   1.0 / velocity.along
@@ -70,9 +95,20 @@ fn Course.pace(self, lane: Int, position: Vector, current_at: fn(Vector) -> Vect
 // The crew steers into a cross current to hold its lane, which leaves less speed for going forward.
 // Returns none if it can't both hold the lane and make headway.
 fn ground_velocity(boat_speed: Speed, current: Vector) -> Vector? {
+  claim (result is not none) == can_row(boat_speed, current)
+
+  // Whatever the formula says, no boat gets through a current that's faster than it is. The limits
+  // and the margin are there so that the prover can bound the rounding.
+  claim if 0.001 <= boat_speed <= 1000.0
+      and max(current.along.abs(), current.across.abs()) <= 1000.0 {
+    if max(-current.along, current.across.abs()) >= boat_speed + 1e-9 { result is none }
+  }
+
   drift = current.across / boat_speed
   if drift.abs() >= 1.0 { return none }
   heading = Vector { along: (1.0 - drift * drift).sqrt(), across: -drift }
+  prove if drift.abs() < 1.0 { 0.0 <= 1.0 - drift * drift <= 1.0 + 1e-15 }
+  prove if drift.abs() < 1.0 { 0.0 <= heading.along <= 1.0 + 1e-14 }
   velocity = heading * boat_speed + current
   if velocity.along > 0.0 { velocity } else { none }
 }

@@ -39,3 +39,54 @@ test "a current that's too strong only at the finish of one lane is found" {
     Vector { along: if is_blocked { -5.0 } else { 0.0 }, across: 0.0 }
   }) fails :too_strong(1, 2000)
 }
+
+test "a current that's too strong at any one half meter of any lane is found" {
+  short = Course { length: 3, lane_count: 3, boat_speed: 5.0 }
+  lane = each(0..3)
+  half_meters = each(0..=6)
+  blocked = Vector { along: F64(half_meters) / 2.0, across: 6.75 + 13.5 * F64(lane) }
+  (along, across) = each((-5.0, 0.0), (0.0, 5.0), (0.0, -5.0), (-4.0, 3.0))
+  expect short.lane_times(position => {
+    if position == blocked { Vector { along, across } } else { Vector { along: 0.0, across: 0.0 } }
+  }) fails :too_strong(found, distance)
+    and found == lane
+    and distance == half_meters.ceil_div(2)
+}
+
+// These are in 128ths of a meter a second, so that the answer can be worked out exactly.
+type BoatSpeed = Int where 1 <= it <= 700
+type CurrentSpeed = Int where -700 <= it <= 700
+
+test "a steady current is rowed just when the boat can hold its lane and make headway" (
+  speed: BoatSpeed,
+  along: CurrentSpeed,
+  across: CurrentSpeed,
+) {
+  meter = Course { length: 1, lane_count: 1, boat_speed: F64(speed) / 128.0 }
+  current = Vector { along: F64(along), across: F64(across) } / 128
+  forward_squared = speed * speed - across * across
+  if forward_squared > 0 and (along >= 0 or forward_squared > along * along) {
+    expected = 128_000.0 / (F64(forward_squared).sqrt() + F64(along))
+    expect (F64(meter.lane_times(_ => current)[0]) - expected).abs() <= 0.51
+  } else {
+    expect meter.lane_times(_ => current) fails _
+  }
+}
+
+// Rounding may leave a trace of headway, and then the lane is refused as too slow to count.
+test "a current that exactly cancels the boat's headway is refused" {
+  for speed in 1..=200 {
+    for across in 0..speed {
+      forward = (speed * speed - across * across).isqrt()
+      if forward * forward + across * across != speed * speed { continue }
+      meter = Course { length: 1, lane_count: 1, boat_speed: F64(speed) }
+      expect meter.lane_times(_ => Vector { along: F64(-forward), across: F64(across) }) fails _
+    }
+  }
+}
+
+test "a current that isn't a number can't be rowed" {
+  not_a_number = F64.infinity() - F64.infinity()
+  expect times_in_steady(not_a_number, 0.0) fails :too_strong(0, 0)
+  expect times_in_steady(0.0, not_a_number) fails :too_strong(0, 0)
+}
