@@ -89,6 +89,9 @@ fn neighbors<T>(items: [T], at: F64, place: fn(T) -> F64) -> (Int, Int) {
 
 fn interpolate(low: Sample, high: Sample, at: F64) -> Vector {
   if low.at == high.at { return low.current }
-  share = (at - low.at) / (high.at - low.at)
+
+  // A gap that overflowed would hide the far reading, but half of any gap fits in a float.
+  scale = if (high.at - low.at).is_finite() { 1.0 } else { 0.5 }
+  share = (at * scale - low.at * scale) / (high.at * scale - low.at * scale)
   low.current * (1.0 - share) + high.current * share
 }

@@ -48,3 +48,7 @@ test "damaged readings are read or refused, with no panic" (position: u16, new_b
   if new_byte is some(byte) { input[index] = byte } else { input.truncate(index) }
   _ = current_in(input.utf8_lossy(), 3, 150.0) catch _ { return }
 }
+
+test "the current changes evenly between readings whose gap is too large for a float" {
+  expect current_in("lane,distance,along\n1,-1e308,0\n1,1e308,-20", 1, 0.0) == (-10.0, 0.0)
+}
