@@ -90,7 +90,7 @@ spec fn total_of(crew: Int, heats: [List<Int>], draw: [List<Int>], penalties: [u
 }
 
 // What one heat costs a crew, which is nothing if it sits the heat out.
-spec fn penalty_of(crew: Int, crews: [Int], lanes: [Int], penalties: [u32]) -> Int {
+pub spec fn penalty_of(crew: Int, crews: [Int], lanes: [Int], penalties: [u32]) -> Int {
   racer = crews.last() else return 0
   others = penalty_of(crew, crews[..crews.size - 1], lanes, penalties)
   lane = lanes.get(crews.size - 1) else return others
@@ -144,7 +144,7 @@ proof fn total_in_turns(
   penalty_at(entry, crews, draw[heats.size - 1], penalties)
 }
 
-proof fn penalty_at(entry: Int, crews: [Int], lanes: [Int], penalties: [u32]) {
+pub proof fn penalty_at(entry: Int, crews: [Int], lanes: [Int], penalties: [u32]) {
   require 0 <= entry < crews.size <= lanes.size, crews.all_distinct(crew => crew)
   claim penalty_of(crews[entry], crews, lanes, penalties) == (penalties.get(lanes[entry]) else 0)
 

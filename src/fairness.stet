@@ -20,8 +20,26 @@ pub fn spread(totals: [Int]) -> Int {
     any b in totals { a - b == result }
   }
 
-  (some(lowest), some(highest)) = (totals.min(), totals.max()) else return 0
-  highest - lowest
+  claim result == highest(totals) - lowest(totals)
+
+  (some(least), some(most)) = (totals.min(), totals.max()) else return 0
+  most - least
+}
+
+pub spec fn lowest(totals: [Int]) -> Int {
+  claim every total in totals { result <= total }
+  claim if totals.is_empty() { result == 0 } else { totals.has(result) }
+
+  last = totals.last() else return 0
+  if totals.size == 1 { last } else { min(lowest(totals[..totals.size - 1]), last) }
+}
+
+pub spec fn highest(totals: [Int]) -> Int {
+  claim every total in totals { total <= result }
+  claim if totals.is_empty() { result == 0 } else { totals.has(result) }
+
+  last = totals.last() else return 0
+  if totals.size == 1 { last } else { max(highest(totals[..totals.size - 1]), last) }
 }
 
 // Returns the sum of the squared gaps between all pairs of crews.
