@@ -3,6 +3,8 @@
 // Matching each heat in turn is shortsighted, since an early heat knows nothing of the later ones.
 // So each heat is then matched again, given all the others, until none can be improved. That can
 // still be a dead end, so the search starts from several draws and keeps the fairest result.
+part proofs/balance
+
 import random
 import ./course { Milliseconds }
 import ./draw { Draw }
@@ -22,17 +24,18 @@ pub fn fair_draw(
 ) -> Draw {
   proved require penalties.size == plan.lane_count
   claim draw.is_valid(plan, result)
-  claim draw.spread(plan, penalties, result)
-    <= draw.spread(plan, penalties, draw.full_rotation(plan))
-  claim draw.spread(plan, penalties, result)
-    <= draw.spread(plan, penalties, draw.narrow_rotation(plan))
-  claim if draw.spread(plan, penalties, draw.full_rotation(plan)) == 0 {
+  claim draw.spread_of(plan, penalties, result)
+    <= draw.spread_of(plan, penalties, draw.full_rotation(plan))
+  claim draw.spread_of(plan, penalties, result)
+    <= draw.spread_of(plan, penalties, draw.narrow_rotation(plan))
+  claim if draw.spread_of(plan, penalties, draw.full_rotation(plan)) == 0 {
     result == draw.full_rotation(plan)
-  } else if draw.spread(plan, penalties, draw.narrow_rotation(plan)) == 0 {
+  } else if draw.spread_of(plan, penalties, draw.narrow_rotation(plan)) == 0 {
     result == draw.narrow_rotation(plan)
   }
 
-  claim if plan.has_whole_cycles() { draw.spread(plan, penalties, result) == 0 }
+  claim if plan.has_whole_cycles() { draw.spread_of(plan, penalties, result) == 0 }
+  claim is_settled(plan, penalties, result) by { no_spread_is_settled(plan, penalties, result) }
 
   simple = draw.best_rotation(plan, penalties)
   to_beat = draw.spread(plan, penalties, simple)
@@ -46,17 +49,32 @@ pub fn fair_draw(
   }
 
   if draw.spread(plan, penalties, found) <= to_beat { return found }
-  fairer(plan, penalties, simple, refined(plan, penalties, simple))
+  refined(plan, penalties, simple)
+}
+
+// No one heat can be drawn in another way that makes the spread smaller.
+pub spec fn is_settled(plan: Schedule, penalties: [u32], lanes: [List<Int>]) -> Bool {
+  every heat in 0..plan.heats.size { is_best_in_heat(plan, penalties, lanes, heat) }
+}
+
+spec fn is_best_in_heat(plan: Schedule, penalties: [u32], lanes: [List<Int>], heat: Int) -> Bool {
+  opaque
+  0 <= heat < min(lanes.size, plan.heats.size) and every other: List<Int> {
+    if matching.is_matching(other, plan.heats[heat].size, plan.lane_count) {
+      draw.spread_of(plan, penalties, lanes)
+        <= draw.spread_of(plan, penalties, lanes.with_item_at(heat, other))
+    }
+  }
 }
 
 fn search(plan: Schedule, penalties: [Milliseconds], shuffles: Int) -> Draw {
   proved require penalties.size == plan.lane_count
   claim draw.is_valid(plan, result)
-  claim draw.spread(plan, penalties, result)
-    <= draw.spread(plan, penalties, draw.full_rotation(plan))
+  claim draw.spread_of(plan, penalties, result)
+    <= draw.spread_of(plan, penalties, draw.full_rotation(plan))
+  claim is_settled(plan, penalties, result)
 
-  var best = draw.full_rotation(plan)
-  best = fairer(plan, penalties, best, refined(plan, penalties, draw.full_rotation(plan)))
+  var best = refined(plan, penalties, draw.full_rotation(plan))
   best = fairer(plan, penalties, best, refined(plan, penalties, heat_by_heat(plan, penalties)))
 
   var rng = random.new(shuffle_seed)
@@ -75,10 +93,16 @@ fn affordable_shuffles(plan: Schedule) -> Int {
 }
 
 fn fairer(plan: Schedule, penalties: [Milliseconds], take held: Draw, take rival: Draw) -> Draw {
+  claim result == old held or result == old rival
+  claim draw.spread_of(plan, penalties, result)
+    == min(draw.spread_of(plan, penalties, old held), draw.spread_of(plan, penalties, old rival))
+
   if score(plan, penalties, rival) < score(plan, penalties, held) { rival } else { held }
 }
 
 fn score(plan: Schedule, penalties: [Milliseconds], lanes: Draw) -> Unfairness {
+  claim result.spread == draw.spread_of(plan, penalties, lanes)
+
   fairness.unfairness(draw.totals(plan, penalties, lanes))
 }
 
@@ -112,18 +136,42 @@ fn shuffled(plan: Schedule, edit rng: random.Rng) -> Draw {
 // Matches each heat again, given all the others, until a whole pass improves nothing.
 fn refined(plan: Schedule, penalties: [Milliseconds], take start: Draw) -> Draw {
   proved require penalties.size == plan.lane_count and draw.is_valid(plan, start)
-  claim draw.is_valid(plan, result)
+  claim draw.is_valid(plan, result) and is_settled(plan, penalties, result)
+  claim draw.spread_of(plan, penalties, result) <= draw.spread_of(plan, penalties, old start)
 
   var lanes = start
   var totals = draw.totals(plan, penalties, lanes)
   var least = fairness.unfairness(totals)
   loop {
+    invariant draw.is_valid(plan, lanes) and totals == draw.totals_of(plan, penalties, lanes)
+    invariant least.spread
+      == draw.spread_of(plan, penalties, lanes)
+      <= draw.spread_of(plan, penalties, old start)
+
     before = least
     for heat, crews in plan.heats {
+      invariant draw.is_valid(plan, lanes) and totals == draw.totals_of(plan, penalties, lanes)
+      invariant least.spread == draw.spread_of(plan, penalties, lanes) and least <= before
+      invariant if least == before {
+        every done in 0..heat { is_best_in_heat(plan, penalties, lanes, done) }
+      }
+
       var trial = without_heat(totals, crews, lanes[heat], penalties)
       matched = matching.best_lanes(trial, crews, penalties)
+      spec others = trial
       draw.add_heat(edit trial, crews, matched, penalties)
       unfairness = fairness.unfairness(trial)
+      proof redrawn(plan, penalties, lanes, heat, others, matched)
+      prove trial == matching.totals_after(others, crews, matched, penalties)
+      prove unfairness.spread == matching.spread_after(others, crews, matched, penalties)
+      prove every other: List<Int> {
+        matching.spread_after(others, crews, other, penalties)
+          == draw.spread_of(plan, penalties, lanes.with_item_at(heat, other))
+      } by {
+        redrawn(plan, penalties, lanes, heat, others, other)
+      }
+
+      prove if not (unfairness < least) { is_best_in_heat(plan, penalties, lanes, heat) }
       if unfairness < least {
         lanes[heat] = matched
         totals = trial
@@ -141,6 +189,10 @@ fn without_heat(
   lanes: [Int],
   penalties: [Milliseconds],
 ) -> List<Int> {
+  claim result.size == (old totals).size and every crew in 0..result.size {
+    result[crew] == (old totals)[crew] - draw.penalty_of(crew, crews, lanes, penalties)
+  }
+
   for entry, crew in crews { totals[crew] -= penalties[lanes[entry]] }
   totals
 }

@@ -33,9 +33,9 @@ pub fn narrow_rotation(plan: Schedule) -> Draw { rotation(plan, plan.largest_hea
 // Returns the simple rotation with the smaller spread, which is the full one if they tie.
 pub fn best_rotation(plan: Schedule, penalties: [Milliseconds]) -> Draw {
   claim is_valid(plan, result)
-  claim spread(plan, penalties, result) == min(
-    spread(plan, penalties, full_rotation(plan)),
-    spread(plan, penalties, narrow_rotation(plan)),
+  claim spread_of(plan, penalties, result) == min(
+    spread_of(plan, penalties, full_rotation(plan)),
+    spread_of(plan, penalties, narrow_rotation(plan)),
   )
 
   full = full_rotation(plan)
@@ -61,6 +61,7 @@ pub fn taking_turns(plan: Schedule) -> Draw {
 pub fn totals(plan: Schedule, penalties: [Milliseconds], draw: Draw) -> List<Int> {
   claim result.size == plan.crews.size
   claim every crew in 0..result.size { result[crew] == total_of(crew, plan.heats, draw, penalties) }
+  claim result == totals_of(plan, penalties, draw)
 
   var sums = List.filled(plan.crews.size, 0)
   for heat, crews in plan.heats { add_heat(edit sums, crews, draw[heat], penalties) }
@@ -79,10 +80,25 @@ pub fn add_heat(edit sums: [Int], crews: [Int], lanes: [Int], penalties: [Millis
 
 // Returns the gap between the luckiest crew's total and the unluckiest crew's.
 pub fn spread(plan: Schedule, penalties: [Milliseconds], draw: Draw) -> Int {
+  claim result == spread_of(plan, penalties, draw)
+
   fairness.spread(totals(plan, penalties, draw))
 }
 
-spec fn total_of(crew: Int, heats: [List<Int>], draw: [List<Int>], penalties: [u32]) -> Int {
+pub spec fn spread_of(plan: Schedule, penalties: [u32], draw: [List<Int>]) -> Int {
+  opaque
+
+  claim result >= 0
+
+  sums = totals_of(plan, penalties, draw)
+  fairness.highest(sums) - fairness.lowest(sums)
+}
+
+pub spec fn totals_of(plan: Schedule, penalties: [u32], draw: [List<Int>]) -> [Int] {
+  range_list(0, plan.crews.size).map(crew => total_of(crew, plan.heats, draw, penalties))
+}
+
+pub spec fn total_of(crew: Int, heats: [List<Int>], draw: [List<Int>], penalties: [u32]) -> Int {
   crews = heats.last() else return 0
   earlier = total_of(crew, heats[..heats.size - 1], draw, penalties)
   lanes = draw.get(heats.size - 1) else return earlier
@@ -101,7 +117,7 @@ pub spec fn penalty_of(crew: Int, crews: [Int], lanes: [Int], penalties: [u32]) 
 // makes no difference where it starts.
 pub proof fn turns_leave_no_spread(plan: Schedule, penalties: [Milliseconds]) {
   require plan.has_whole_cycles(), penalties.size == plan.lane_count
-  claim spread(plan, penalties, taking_turns(plan)) == 0
+  claim spread_of(plan, penalties, taking_turns(plan)) == 0
 
   n = plan.crews.size
   lanes = taking_turns(plan)

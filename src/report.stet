@@ -14,8 +14,8 @@ pub fn render(
   lanes: Draw,
 ) -> Text {
   proved require draw.is_valid(plan, lanes)
-  proved require draw.spread(plan, penalties, lanes)
-    <= draw.spread(plan, penalties, draw.best_rotation(plan, penalties))
+  proved require draw.spread_of(plan, penalties, lanes)
+    <= draw.spread_of(plan, penalties, draw.best_rotation(plan, penalties))
 
   totals = draw.totals(plan, penalties, lanes)
   rotation_spread = draw.spread(plan, penalties, draw.best_rotation(plan, penalties))
