@@ -1,3 +1,6 @@
+import ./course { Course }
+import ./river { River }
+
 fn all_race(crew_count: Size, lane_count: Int, heat_count: schedule.HeatCount) -> Schedule {
   Schedule.all_race(List.filled_by(crew_count, crew => "crew {crew}"), lane_count, heat_count)
 }
@@ -151,4 +154,99 @@ test "a draw that the search has already evened out stands" {
   penalties: [Milliseconds] = [u32(700), 0, 2300, 160][..plan.lane_count]
   expect fair_draw(plan, penalties) == search(plan, penalties, max_shuffles)
   expect fair_draw(plan, penalties) != draw.taking_turns(plan)
+}
+
+data Regatta { plan: Schedule, penalties: List<Milliseconds> }
+
+// Every crew races once in each round, against new opponents, on a seed's river.
+fn regatta(crew_count: Size, heat_size: Int, lane_count: Int, rounds: Int, seed: u64) -> Regatta {
+  names = List.filled_by(crew_count, crew => "{crew}")
+  var rng = random.new(seed), order = copy names, text = ""
+  for _ in 0..rounds {
+    rng.shuffle(edit order)
+    for heat in order.chunks(heat_size) { text.add("{heat.join(",")}\n") }
+  }
+
+  water = River(seed)
+  venue = Course { length: 2000, lane_count, boat_speed: 5.0 }
+  times = venue.lane_times(position => water.current_at(position))
+  Regatta { plan: Schedule.parse(names, lane_count, text), penalties: course.penalties(times) }
+}
+
+// One choice of lanes for all of a crew's heats. `places` has a bit for each lane of each heat.
+data Route { places: u64, total: Int }
+
+fn routes_of(crew: Int, plan: Schedule, penalties: [Milliseconds]) -> List<Route> {
+  var routes: List<Route> = [Route { places: 0, total: 0 }]
+  for heat, crews in plan.heats {
+    if not crews.has(crew) { continue }
+    var longer = List<Route>()
+    for route in routes {
+      for lane, penalty in penalties {
+        place = u64(1) << (heat * plan.lane_count + lane)
+        longer.push(Route { places: route.places | place, total: route.total + penalty })
+      }
+    }
+
+    routes = longer
+  }
+
+  routes.sorted_by(route => route.total)
+}
+
+// Whether each crew can take one of its routes, so that no two of them share a place and their
+// totals add up to `sum`. Each crew's routes are in order of their totals.
+fn can_all_fit(choices: [List<Route>], sum: Int) -> Bool {
+  if choices.any(routes => routes.is_empty()) { return false }
+  least = choices.sum(routes => routes[0].total)
+  most = choices.sum(routes => routes[routes.size - 1].total)
+  if sum < least or sum > most { return false }
+
+  next = choices.find_min_by(routes => routes.size) else return true
+  var others = copy choices
+  for taken in others.swap_remove(next) {
+    free = others.map(routes => routes.filter(route => (route.places & taken.places) == 0))
+    if can_all_fit(free, sum - taken.total) { return true }
+  }
+
+  false
+}
+
+// Tries all possible draws for one whose spread is at most `limit`. It's only for full heats, where
+// the totals add up to the same in every draw.
+fn has_draw_within(limit: Int, plan: Schedule, penalties: [Milliseconds]) -> Bool {
+  choices = List.filled_by(plan.crews.size, crew => routes_of(crew, plan, penalties))
+  sum = penalties.sum(penalty => Int(penalty)) * plan.heats.size
+  Set.of(choices.flat_map(routes => routes.map(route => route.total))).any(low => {
+    within = choices.map(routes => routes.filter(route => low <= route.total <= low + limit))
+    can_all_fit(within, sum)
+  })
+}
+
+test "twelve crews on six lanes get the least spread of all possible draws" {
+  set_time_limit(120s)
+  Regatta { plan, penalties } = regatta(12, 6, 6, rounds: each(2, 3), seed: u64(each(1..=8)))
+  found = drawn_spread(plan, penalties)
+  expect has_draw_within(found, plan, penalties)
+  expect not has_draw_within(found - 1, plan, penalties)
+}
+
+// Trying every draw takes too long here, so these are the spreads that the search has reached, in
+// milliseconds, for seeds 1 to 3. Some aren't the least possible. Lower them if it does better.
+test "other regattas of ordinary size are as fair as they have been" {
+  set_time_limit(120s)
+  (crew_count, heat_size, lane_count, rounds, reached) = each(
+    (12, 6, 6, 4, [877, 784, 177]),
+    (12, 6, 8, 3, [368, 210, 490]),
+    (18, 6, 6, 3, [1411, 789, 2064]),
+    (10, 5, 6, 3, [523, 607, 803]),
+    (6, 6, 6, 4, [792, 454, 177]),
+    (6, 6, 8, 3, [183, 31, 34]),
+    (13, 6, 6, 3, [523, 607, 2064]),
+    (24, 8, 8, 3, [860, 952, 1776]),
+  )
+  for at, spread in reached {
+    Regatta { plan, penalties } = regatta(crew_count, heat_size, lane_count, rounds, u64(at + 1))
+    expect drawn_spread(plan, penalties) <= spread
+  }
 }
