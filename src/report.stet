@@ -7,6 +7,9 @@ import ./schedule { Schedule }
 
 type Seconds = Decimal(3)
 
+// A table's cells, with its header in the first row.
+type Rows = List<List<Text>>
+
 pub fn render(
   plan: Schedule,
   times: [Milliseconds],
@@ -16,47 +19,105 @@ pub fn render(
   proved require draw.is_valid(plan, lanes)
   proved require draw.spread_of(plan, penalties, lanes)
     <= draw.spread_of(plan, penalties, draw.best_rotation(plan, penalties))
+  claim result
+    == unicode.format_table(lane_rows(times, penalties), [:right, :right, :right])
+      + "\n"
+      + unicode.format_table(heat_rows(plan, lanes), [:right])
+      + "\n"
+      + unicode.format_table(crew_rows(plan, penalties, lanes), [:left, :right])
+      + "\nSpread: "
+      + in_seconds(draw.spread_of(plan, penalties, lanes))
+      + " s (a simple rotation gives "
+      + in_seconds(
+        min(
+          draw.spread_of(plan, penalties, draw.full_rotation(plan)),
+          draw.spread_of(plan, penalties, draw.narrow_rotation(plan)),
+        )
+      )
+      + " s)\n"
 
-  totals = draw.totals(plan, penalties, lanes)
+  spread = draw.spread(plan, penalties, lanes)
   rotation_spread = draw.spread(plan, penalties, draw.best_rotation(plan, penalties))
   sections = [
-    lane_table(times, penalties),
-    heat_table(plan, lanes),
-    crew_table(plan, totals),
-    "Spread: {seconds(fairness.spread(totals))} s "
-      + "(a simple rotation gives {seconds(rotation_spread)} s)\n",
+    unicode.format_table(lane_rows(times, penalties), [:right, :right, :right]),
+    unicode.format_table(heat_rows(plan, lanes), [:right]),
+    unicode.format_table(crew_rows(plan, penalties, lanes), [:left, :right]),
+    "Spread: {seconds(spread)} s (a simple rotation gives {seconds(rotation_spread)} s)\n",
   ]
   sections.join("\n")
 }
 
-fn lane_table(times: [Milliseconds], penalties: [Milliseconds]) -> Text {
-  var rows: List<List<Text>> = [["Lane", "Time (s)", "Penalty (s)"]]
+fn lane_rows(times: [Milliseconds], penalties: [Milliseconds]) -> Rows {
+  claim result.size == times.size + 1 and result[0] == ["Lane", "Time (s)", "Penalty (s)"]
+  claim every lane, time in times {
+    lane < penalties.size
+      and result[lane + 1] is [number, shown_time, penalty]
+      and number == signed_decimal(lane + 1)
+      and shown_time == in_seconds(time)
+      and penalty == in_seconds(penalties[lane])
+  }
+
+  var rows: Rows = [["Lane", "Time (s)", "Penalty (s)"]]
   for lane, time in times {
     rows.push(["{lane + 1}", seconds(time), seconds(penalties[lane])])
   }
 
-  unicode.format_table(rows, [:right, :right, :right])
+  rows
 }
 
-fn heat_table(plan: Schedule, lanes: Draw) -> Text {
+fn heat_rows(plan: Schedule, lanes: Draw) -> Rows {
+  proved require draw.is_valid(plan, lanes)
+  claim result.size == plan.heats.size + 1
+  claim result[0].size == max(plan.lane_count, 0) + 1 and result[0][0] == "Heat"
+  claim every lane in 1..=plan.lane_count { result[0][lane] == "Lane " + signed_decimal(lane) }
+  claim every heat in 0..plan.heats.size { shows_heat(result[heat + 1], plan, heat, lanes[heat]) }
+
   var header: List<Text> = ["Heat"]
   for lane in 1..=plan.lane_count { header.push("Lane {lane}") }
 
-  var rows: List<List<Text>> = [header]
-  for heat, crews in plan.heats {
-    var cells: List<Text> = List.filled(plan.lane_count, "-")
-    for entry, crew in crews { cells[lanes[heat][entry]] = plan.crews[crew] }
-    cells.insert(0, "{heat + 1}")
-    rows.push(cells)
-  }
-
-  unicode.format_table(rows, [:right])
+  var rows: Rows = [header]
+  for heat in 0..plan.heats.size { rows.push(heat_row(plan, heat, lanes[heat])) }
+  rows
 }
 
-fn crew_table(plan: Schedule, totals: [Int]) -> Text {
+fn heat_row(plan: Schedule, heat: Int, lanes: [Int]) -> List<Text> {
+  proved require 0 <= heat < plan.heats.size and lanes.size == plan.heats[heat].size
+  proved require schedule.are_distinct_below(lanes, plan.lane_count)
+  claim shows_heat(result, plan, heat, lanes)
+
+  var cells: List<Text> = List.filled(plan.lane_count, "-")
+  for entry, crew in plan.heats[heat] { cells[lanes[entry]] = plan.crews[crew] }
+  cells.insert(0, "{heat + 1}")
+  cells
+}
+
+// After the heat's number, each crew's name is under its lane, and every other lane has a dash.
+spec fn shows_heat(row: [Text], plan: Schedule, heat: Int, lanes: [Int]) -> Bool {
+  plan.heats.get(heat) is some(crews)
+    and lanes.size == crews.size
+    and row.size == plan.lane_count + 1
+    and row[0] == signed_decimal(heat + 1)
+    and (every entry, lane in lanes {
+      0 <= lane < plan.lane_count and row[lane + 1] == plan.crews[crews[entry]]
+    })
+    and every lane in 0..plan.lane_count { lanes.has(lane) or row[lane + 1] == "-" }
+}
+
+fn crew_rows(plan: Schedule, penalties: [Milliseconds], lanes: Draw) -> Rows {
+  claim result.size == plan.crews.size + 1 and result[0] == ["Crew", "Total penalty (s)"]
+  claim every crew, name in plan.crews {
+    shows_crew(
+      result[crew + 1],
+      name,
+      draw.totals_of(plan, penalties, lanes)[crew],
+      draw.totals_of(plan, penalties, lanes),
+    )
+  }
+
+  totals = draw.totals(plan, penalties, lanes)
   lowest = totals.min()
   highest = totals.max()
-  var rows: List<List<Text>> = [["Crew", "Total penalty (s)"]]
+  var rows: Rows = [["Crew", "Total penalty (s)"]]
   for crew, total in totals {
     var cells: List<Text> = [plan.crews[crew], seconds(total)]
     if lowest != highest and total == lowest { cells.push("luckiest") }
@@ -64,7 +125,23 @@ fn crew_table(plan: Schedule, totals: [Int]) -> Text {
     rows.push(cells)
   }
 
-  unicode.format_table(rows, [:left, :right])
+  rows
 }
 
-fn seconds(milliseconds: Int) -> Text { Seconds.units(milliseconds).text() }
+// A crew's name and total are followed by a word if it's at one end of the spread and not both.
+spec fn shows_crew(row: [Text], name: Text, total: Int, totals: [Int]) -> Bool {
+  is_lowest = total == fairness.lowest(totals)
+  is_highest = total == fairness.highest(totals)
+  row.size == (if is_lowest == is_highest { 2 } else { 3 })
+    and row[0] == name
+    and row[1] == in_seconds(total)
+    and (row.size == 2 or row[2] == if is_lowest { "luckiest" } else { "unluckiest" })
+}
+
+fn seconds(milliseconds: Int) -> Text {
+  claim result == in_seconds(milliseconds)
+
+  Seconds.units(milliseconds).text()
+}
+
+spec fn in_seconds(milliseconds: Int) -> [u8] { fixed_point_text(milliseconds, 3) }

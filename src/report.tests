@@ -20,7 +20,8 @@ test "a report shows the lanes, the heats, the totals and the spread" {
 }
 
 test "nobody is called lucky if all the totals are equal" {
-  expect not crew_table(Schedule.all_race(["Avon", "Cam"], 2, 2), [5, 5]).contains("luckiest")
+  plan = Schedule.all_race(["Avon", "Cam"], 2, 2)
+  expect not render(plan, [1000, 1005], [0, 5], [[0, 1], [1, 0]]).contains("luckiest")
 }
 
 test "a name can't send control characters to the terminal" {
