@@ -32,7 +32,7 @@
 - Any lane may be left empty, even one between two crews, if that's fairer.
 - Listing the crews in another order may change who gets which lanes.
 - Names are compared without regard to case or spaces at either end, and can't contain a comma. A
-  blank or repeated name is refused.
+  blank or repeated name is refused, and so is `-`, which stands for an empty lane.
 - A schedule is refused if a heat has an unknown crew, a crew twice or more crews than lanes, or if
   a crew is in no heat. Blank cells and rows are passed over.
 - Readings are refused if there are none, if a column is unknown, or if two are at the same point.

@@ -37,6 +37,8 @@ test "crews that can't be drawn are refused" with scenarios {
       == refused("3 crews can't all race in 2 lanes, so say who races in each heat with --schedule")
     expect run_command("{regatta} --crews A,a") == refused(`two crews are called "a"`)
     expect run_command("{regatta} --crews A,") == refused("a crew's name is blank")
+    expect run_command("{regatta} --crews A,-")
+      == refused(`a crew can't be called "-", which stands for an empty lane`)
   })
 }
 

@@ -85,6 +85,14 @@ fn heat_row(plan: Schedule, heat: Int, lanes: [Int]) -> List<Text> {
   proved require schedule.are_distinct_below(lanes, plan.lane_count)
   claim shows_heat(result, plan, heat, lanes)
 
+  // A crew that looks for its name finds it in one lane if it's racing, and in none if it isn't.
+  claim every crew, name in plan.crews {
+    every lane in 0..plan.lane_count {
+      (result[lane + 1] == name)
+        == (plan.heats[heat].find(crew) is some(entry) and lanes[entry] == lane)
+    }
+  }
+
   var cells: List<Text> = List.filled(plan.lane_count, "-")
   for entry, crew in plan.heats[heat] { cells[lanes[entry]] = plan.crews[crew] }
   cells.insert(0, "{heat + 1}")

@@ -13,6 +13,14 @@ pub type Schedule {
   claim every heat in @heats {
     heat.size <= @lane_count and are_distinct_below(heat, @crews.size)
   }
+  claim are_told_apart(@crews)
+
+// No two crews have the same name, and none has the dash that stands for an empty lane.
+pub spec fn are_told_apart(names: [Text]) -> Bool {
+  every i in 0..names.size {
+    names[i] != "-" and every j in 0..i { names[i] != names[j] }
+  }
+}
 
 // No number appears twice, and each is from 0 up to the limit.
 pub spec fn are_distinct_below(numbers: [Int], limit: Int) -> Bool {
@@ -24,6 +32,7 @@ pub spec fn are_distinct_below(numbers: [Int], limit: Int) -> Bool {
 pub type ScheduleError =
   | no_crews
   | blank_name
+  | dash_name
   | same_name(Text)
   | too_few_lanes(crew_count: Int, lane_count: Int)
   | unknown_crew(heat: Int, name: Text)
@@ -35,6 +44,7 @@ pub fn ScheduleError.message(self) -> Text {
   match self {
     :no_crews => "there are no crews"
     :blank_name => "a crew's name is blank"
+    :dash_name => "a crew can't be called \"-\", which stands for an empty lane"
     :same_name(name) => "two crews are called \"{name}\""
     :too_few_lanes(crew_count, lane_count) =>
       "{crew_count} crews can't all race in {lane_count.with_noun("lane", "lanes")}, "
@@ -127,11 +137,16 @@ fn entrants(row: [Text], keys: [Text], heat: Int) -> List<Int> {
 
 // Trims the names, and checks that they tell the crews apart.
 fn crew_names(names: [Text]) -> List<Text> {
+  claim if succeeds { are_told_apart(result) }
+
   if names.is_empty() { fail ScheduleError.no_crews }
   var crews = List<Text>(), seen = Set<Text>()
   for typed in names {
+    invariant every earlier in crews { seen.has(unicode.name_key(earlier)) }
+
     name = unicode.trim(typed)
     if name.is_empty() { fail ScheduleError.blank_name }
+    if name == "-" { fail ScheduleError.dash_name }
     if not seen.add(unicode.name_key(name)) { fail ScheduleError.same_name(name) }
     crews.push(name)
   }
