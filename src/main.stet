@@ -3,9 +3,8 @@ import cli
 import csv
 import io
 import system
-import ./balance
 import ./course { Course }
-import ./report
+import ./regatta { Current }
 import ./river { River }
 import ./schedule { Schedule }
 import ./survey { Survey }
@@ -37,9 +36,9 @@ type Refusal { message: Text }
 
 fn run(options: Options) -> Text {
   plan = read_schedule(options)
-  times = lane_times(options)
-  penalties = course.penalties(times)
-  report.render(plan, times, penalties, balance.fair_draw(plan, penalties))
+  current = read_current(options.readings, options.seed)
+  venue = Course { length: options.length, lane_count: options.lanes, boat_speed: options.speed }
+  regatta.draw_lanes(plan, venue, current) catch e { fail Refusal { message: e.message() } }
 }
 
 fn read_schedule(options: Options) -> Schedule {
@@ -62,21 +61,10 @@ fn read_schedule(options: Options) -> Schedule {
   }
 }
 
-fn lane_times(options: Options) -> List<course.Milliseconds> {
-  claim if succeeds { result.size == options.lanes }
-
-  venue = Course { length: options.length, lane_count: options.lanes, boat_speed: options.speed }
-  {
-    if options.readings is some(file) {
-      measured = read_survey(file)
-      venue.lane_times(position => measured.current_at(position))
-    } else {
-      water = River(options.seed else panic("the options have readings or a seed"))
-      venue.lane_times(position => water.current_at(position))
-    }
-  } catch course.CourseError(e) {
-    fail Refusal { message: e.message() }
-  }
+// This isn't given the other options, so that the crews can't affect the current.
+fn read_current(readings: cli.File?, seed: u64?) -> Current {
+  if readings is some(file) { return :measured(read_survey(file)) }
+  :seeded(River(seed else panic("the options have readings or a seed")))
 }
 
 fn read_survey(file: cli.File) -> Survey {

@@ -39,12 +39,16 @@ pub fn render(
   spread = draw.spread(plan, penalties, lanes)
   rotation_spread = draw.spread(plan, penalties, draw.best_rotation(plan, penalties))
   sections = [
-    unicode.format_table(lane_rows(times, penalties), [:right, :right, :right]),
+    lane_table(times, penalties),
     unicode.format_table(heat_rows(plan, lanes), [:right]),
     unicode.format_table(crew_rows(plan, penalties, lanes), [:left, :right]),
     "Spread: {seconds(spread)} s (a simple rotation gives {seconds(rotation_spread)} s)\n",
   ]
   sections.join("\n")
+}
+
+pub fn lane_table(times: [Milliseconds], penalties: [Milliseconds]) -> Text {
+  unicode.format_table(lane_rows(times, penalties), [:right, :right, :right])
 }
 
 fn lane_rows(times: [Milliseconds], penalties: [Milliseconds]) -> Rows {

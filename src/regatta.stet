@@ -1,0 +1,49 @@
+// Makes the report from inputs that have been read. Its claims join up those of the other modules.
+import ./balance
+import ./course { Course, Milliseconds }
+import ./report
+import ./river { River }
+import ./schedule { Schedule }
+import ./survey { Survey }
+import ./vector { Vector }
+
+pub type Current = measured(Survey) | seeded(River)
+
+fn Current.at(self, position: Vector) -> Vector {
+  match self {
+    :measured(readings) => readings.current_at(position)
+    :seeded(water) => water.current_at(position)
+  }
+}
+
+pub fn draw_lanes(plan: Schedule, venue: Course, current: Current) -> Text {
+  proved require plan.lane_count == venue.lane_count
+
+  // There's no report unless every lane can be rowed.
+  claim if succeeds {
+    every lane in 0..venue.lane_count { venue.can_row_lane(lane, position => current.at(position)) }
+  }
+
+  // The report shows the fair draw for these lanes.
+  claim if succeeds {
+    times = lane_times(venue, current)
+    penalties = course.penalties(times)
+    result == report.render(plan, times, penalties, balance.fair_draw(plan, penalties))
+  }
+
+  // It begins with a table of the lanes that's worked out without the crews or the heats.
+  claim if succeeds { result.starts_with(lane_table(venue, current)) }
+
+  times = lane_times(venue, current)
+  penalties = course.penalties(times)
+  report.render(plan, times, penalties, balance.fair_draw(plan, penalties))
+}
+
+fn lane_times(venue: Course, current: Current) -> List<Milliseconds> {
+  venue.lane_times(position => current.at(position))
+}
+
+fn lane_table(venue: Course, current: Current) -> Text {
+  times = lane_times(venue, current)
+  report.lane_table(times, course.penalties(times))
+}
