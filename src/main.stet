@@ -35,6 +35,22 @@ claim never uses Random
 type Refusal { message: Text }
 
 fn run(options: Options) -> Text {
+  claim if succeeds {
+    any read_schedule(given) returned plan {
+      any read_current(readings, seed) returned current {
+        identical(given, options)
+          and identical(readings, options.readings)
+          and seed == options.seed
+          and plan.lane_count == options.lanes
+          and result == regatta.draw_lanes(
+            plan,
+            Course { length: options.length, lane_count: options.lanes, boat_speed: options.speed },
+            current,
+          )
+      }
+    }
+  }
+
   plan = read_schedule(options)
   current = read_current(options.readings, options.seed)
   venue = Course { length: options.length, lane_count: options.lanes, boat_speed: options.speed }
@@ -63,6 +79,16 @@ fn read_schedule(options: Options) -> Schedule {
 
 // This isn't given the other options, so that the crews can't affect the current.
 fn read_current(readings: cli.File?, seed: u64?) -> Current {
+  claim if succeeds and readings is none {
+    seed is some(number) and identical(result, Current.seeded(River(number)))
+  }
+
+  claim if succeeds and readings is some(file) {
+    any read_text(source) returned text {
+      identical(source, file) and identical(result, Current.measured(Survey.parse(text)))
+    }
+  }
+
   if readings is some(file) { return :measured(read_survey(file)) }
   :seeded(River(seed else panic("the options have readings or a seed")))
 }
@@ -85,6 +111,17 @@ fn read_text(file: cli.File) -> Text {
 }
 
 fn main() -> u8 {
+  // Nothing but the report is printed, apart from the help, and nothing at all for refused input.
+  claim never uses Stdout except [cli.read, cli.report, io.with_stdout]
+  claim before io.with_stdout(_) { run returned _ }
+  claim if run returned _ and result == 0 {
+    any run(_) returned output { io.printed() == output.bytes }
+  }
+
+  claim before run(options) {
+    any cli.read<Options>(_, _, _, _, _) returned given { identical(given, options) }
+  }
+
   options = cli.read<Options>("fairlanes") catch e { return cli.report(e) }
   output = run(options) catch e {
     return io.report(2, "fairlanes: {system.unquoted_line(e.message)}")
