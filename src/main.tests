@@ -1,4 +1,5 @@
 // These tests run the real main on a simulated machine.
+import random
 import server/scenarios { CommandResult, run_command, write_file }
 
 fn with_tool(scene: fn()) { scenarios.run(main, autostart: false, scene) }
@@ -53,6 +54,102 @@ test "a lane's penalty doesn't depend on the order of the crews" with scenarios 
   with_tool(() => {
     reordered = each("A,C,B", "B,A,C", "B,C,A", "C,A,B", "C,B,A")
     expect lane_table_for(reordered) == lane_table_for("A,B,C")
+  })
+}
+
+type Few = Int where 1 <= it <= 6
+
+// A reading's lane, its distance in tens of meters, and its current in centimeters a second.
+type Readings = [(Few, u8, i8, i8); 5]
+
+fn readings_file(readings: Readings) -> Text {
+  var text = "lane,distance,along,across\n", points = Set<(Int, u8)>()
+  for (lane, tens, along, across) in readings {
+    if points.add((lane, tens)) { text.add("{lane},{tens}0,{along}e-2,{across}e-2\n") }
+  }
+
+  text
+}
+
+// Returns the cells of one of a report's tables, without its header.
+fn table_in(output: Str, number: Int) -> List<List<Text>> {
+  section = output.split_text("\n\n").get(number) else panic("the report has this table")
+  section.lines()[1..].map(line => line.words().map(word => Text(word)))
+}
+
+fn milliseconds_in(seconds: Str) -> Int {
+  seconds.replace(".", "").to_int() else panic("the report has a time here")
+}
+
+// Works out the spread from the spec's words. `lane_of` takes a heat and a position in that heat.
+fn spread_in(heats: [List<Text>], penalties: [Int], lane_of: fn(Int, Int) -> Int) -> Int {
+  var totals = Map<Text, Int>()
+  for heat, crews in heats {
+    for entry, crew in crews {
+      totals.get_or_insert(crew, 0) += penalties[lane_of(heat, entry)]
+    }
+  }
+
+  ordered = totals.values().sorted()
+  ordered[ordered.size - 1] - ordered[0]
+}
+
+// Checks the rules as an organizer would, from the schedule and the printed report alone.
+fn check_report(output: Str, names: [Text], heats: [List<Text>]) {
+  times = table_in(output, 0).map(row => milliseconds_in(row[1]))
+  penalties = table_in(output, 0).map(row => milliseconds_in(row[2]))
+  expect penalties == times.map(time => time - times.sorted()[0])
+
+  drawn = table_in(output, 1).map(row => copy row[1..])
+  expect drawn.all(row => row.size == penalties.size)
+  expect drawn.map(row => row.filter(cell => cell != "-").sorted())
+    == heats.map(crews => crews.sorted())
+
+  totals = names.map(name => drawn.filter_map(row => row.find(name)).sum(lane => penalties[lane]))
+  expect table_in(output, 2).map(row => copy row[0]) == names
+  expect table_in(output, 2).map(row => milliseconds_in(row[1])) == totals
+
+  spread = totals.sorted()[totals.size - 1] - totals.sorted()[0]
+  largest = heats.map(crews => crews.size).max() else panic("there's a heat")
+  to_beat = min(
+    spread_in(heats, penalties, (heat, entry) => (heat + entry) % penalties.size),
+    spread_in(heats, penalties, (heat, entry) => (heat + entry) % largest),
+  )
+  last_line = table_in("\n{output.lines()[output.lines().size - 1]}", 0)[0]
+  expect milliseconds_in(last_line[1]) == spread and milliseconds_in(last_line[7]) == to_beat
+  expect spread <= to_beat
+}
+
+test "any regatta's report keeps the rules, and has the same lanes with the crews in any order" (
+  picks: [[Few; 4]; 3],
+  lane_count: Few,
+  readings: Readings?,
+  seed: u64,
+) with scenarios {
+  with_tool(() => {
+    var regatta = "--length 300 --lanes {lane_count}"
+    if readings is some(measured) {
+      write_file("river.csv", readings_file(measured))
+      regatta.add(" --readings river.csv")
+    } else {
+      regatta.add(" --seed {seed}")
+    }
+
+    var heats =
+      picks[..].map(row => Set.of(row).keys().first_items(lane_count).map(crew => "c{crew}"))
+    var names = Set.of(heats.flat_map(heat => heat)).keys(), rng = random.new(seed)
+    alone = run_command("{regatta} --crews A --heats 1")
+    expect alone.exit_code == 0
+    for _ in 0..2 {
+      write_file("heats.csv", heats.map(heat => heat.join(",")).join("\n"))
+      outcome = run_command("{regatta} --crews {names.join(",")} --schedule heats.csv")
+      expect outcome.exit_code == 0
+      expect table_in(outcome.stdout, 0) == table_in(alone.stdout, 0)
+      check_report(outcome.stdout, names, heats)
+
+      rng.shuffle(edit names)
+      for edit heat in heats { rng.shuffle(edit heat) }
+    }
   })
 }
 
@@ -116,6 +213,24 @@ test "bad readings are refused" with scenarios {
     write_file("river.csv", "lane,distance,along\n1,0,0\n2,0,0\n2,1000,-10\n")
     expect run_command(command)
       == refused("lane 2 can't be rowed: at 500 m, the current is too strong for the boat")
+  })
+}
+
+test "a lane that can't be rowed is refused, even if it could be left empty" with scenarios {
+  with_tool(() => {
+    command = "--length 1000 --lanes 3 --crews A --heats 1 --readings river.csv"
+    write_file("river.csv", "lane,distance,along,across\n1,0,0,0\n2,0,0,0\n3,0,0,-5\n")
+    expect run_command(command)
+      == refused("lane 3 can't be rowed: at 0 m, the current is too strong for the boat")
+
+    // The cross current is interpolated from a lane that's beyond the course.
+    write_file("river.csv", "lane,distance,along,across\n1,0,0,0\n5,0,0,11\n")
+    expect run_command(command)
+      == refused("lane 3 can't be rowed: at 0 m, the current is too strong for the boat")
+
+    write_file("river.csv", "lane,distance,along\n1,0,0\n2,0,-4.9999\n3,0,0\n")
+    expect run_command(command)
+      == refused("lane 2 takes over 49 days to row, which is too long to count")
   })
 }
 

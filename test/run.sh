@@ -14,3 +14,11 @@ if cmp -s first other; then
   echo "the seed made no difference"
   exit 1
 fi
+
+# A report that can't be written isn't taken for a finished draw.
+if [ -w /dev/full ]; then
+  status=0
+  draw 7 > /dev/full 2> error || status=$?
+  [ "$status" -eq 3 ]
+  grep -q "the output is incomplete" error
+fi
