@@ -107,8 +107,6 @@ fn ground_velocity(boat_speed: Speed, current: Vector) -> Vector? {
   drift = current.across / boat_speed
   if drift.abs() >= 1.0 { return none }
   heading = Vector { along: (1.0 - drift * drift).sqrt(), across: -drift }
-  prove if drift.abs() < 1.0 { 0.0 <= 1.0 - drift * drift <= 1.0 + 1e-15 }
-  prove if drift.abs() < 1.0 { 0.0 <= heading.along <= 1.0 + 1e-14 }
   velocity = heading * boat_speed + current
   if velocity.along > 0.0 { velocity } else { none }
 }

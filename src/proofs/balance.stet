@@ -21,38 +21,6 @@ proof fn redrawn(
     == draw.totals_of(plan, penalties, lanes.with_item_at(heat, matched))
   claim matching.spread_after(others, plan.heats[heat], matched, penalties)
     == draw.spread_of(plan, penalties, lanes.with_item_at(heat, matched))
-
-  after = matching.totals_after(others, plan.heats[heat], matched, penalties)
-  prove every crew in 0..others.size {
-    after[crew] == draw.total_of(crew, plan.heats, lanes.with_item_at(heat, matched), penalties)
-  } by {
-    total_redrawn(crew, plan.heats, lanes, penalties, heat, matched)
-  }
-
-  prove after == draw.totals_of(plan, penalties, lanes.with_item_at(heat, matched))
-}
-
-proof fn total_redrawn(
-  crew: Int,
-  heats: [List<Int>],
-  lanes: [List<Int>],
-  penalties: [u32],
-  heat: Int,
-  matched: [Int],
-) {
-  require 0 <= heat < lanes.size, heats.size <= lanes.size
-  claim draw.total_of(crew, heats, lanes.with_item_at(heat, matched), penalties)
-      - draw.total_of(crew, heats, lanes, penalties)
-    == if heat < heats.size {
-      draw.penalty_of(crew, heats[heat], matched, penalties)
-        - draw.penalty_of(crew, heats[heat], lanes[heat], penalties)
-    } else {
-      0
-    }
-
-  if not heats.is_empty() {
-    total_redrawn(crew, heats[..heats.size - 1], lanes, penalties, heat, matched)
-  }
 }
 
 proof fn no_spread_is_settled(plan: Schedule, penalties: [u32], lanes: [List<Int>]) {

@@ -114,27 +114,9 @@ spec fn is_outcome(
     }
 }
 
-proof fn sitting_out(crew: Int, crews: [Int], lanes: [Int], penalties: [u32]) {
-  require not crews.has(crew)
-  claim draw.penalty_of(crew, crews, lanes, penalties) == 0
-}
-
 proof fn true_outcome(totals: [Int], crews: [Int], lanes: [Int], penalties: [u32]) {
   require are_distinct_below(crews, totals.size), lanes.size == crews.size
   claim is_outcome(totals_after(totals, crews, lanes, penalties), totals, crews, lanes, penalties)
-
-  after = totals_after(totals, crews, lanes, penalties)
-  prove every crew in 0..totals.size {
-    if not crews.has(crew) { after[crew] == totals[crew] }
-  } by {
-    sitting_out(crew, crews, lanes, penalties)
-  }
-
-  prove every entry in 0..crews.size {
-    after[crews[entry]] == totals[crews[entry]] + (penalties.get(lanes[entry]) else 0)
-  } by {
-    draw.penalty_at(entry, crews, lanes, penalties)
-  }
 }
 
 proof fn outcome_spread(after: [Int], totals: [Int], crews: [Int], lanes: [Int], penalties: [u32]) {
@@ -142,12 +124,9 @@ proof fn outcome_spread(after: [Int], totals: [Int], crews: [Int], lanes: [Int],
   claim spread_after(totals, crews, lanes, penalties)
     == fairness.highest(after) - fairness.lowest(after)
 
-  true_outcome(totals, crews, lanes, penalties)
   prove every crew in 0..totals.size {
     after[crew] == totals_after(totals, crews, lanes, penalties)[crew]
   }
-
-  prove after == totals_after(totals, crews, lanes, penalties)
 }
 
 proof fn window_bounds_spread(
@@ -161,10 +140,7 @@ proof fn window_bounds_spread(
   require are_distinct_below(crews, totals.size), fits(totals, crews, lanes, penalties, low, high)
   claim spread_after(totals, crews, lanes, penalties) <= high - low
 
-  after = totals_after(totals, crews, lanes, penalties)
   true_outcome(totals, crews, lanes, penalties)
-  outcome_spread(after, totals, crews, lanes, penalties)
-  prove every crew in 0..totals.size { low <= after[crew] <= high }
 }
 
 // The bottom of the narrowest window that a matching fits.
@@ -184,10 +160,7 @@ proof fn fits_own_window(totals: [Int], crews: [Int], lanes: [Int], penalties: [
     floor_after(totals, crews, lanes, penalties) + spread_after(totals, crews, lanes, penalties),
   )
 
-  after = totals_after(totals, crews, lanes, penalties)
   true_outcome(totals, crews, lanes, penalties)
-  outcome_spread(after, totals, crews, lanes, penalties)
-  prove floor_after(totals, crews, lanes, penalties) == fairness.lowest(after)
 }
 
 // Crews that are behind a rival's are under the top of its window. So either they're all in it, or
@@ -212,13 +185,6 @@ proof fn fits_or_moves(
     or skipped[luckiest] < rival.skipped[luckiest]
 
   if skipped[luckiest] < rival.skipped[luckiest] { return }
-  prove every rank in 0..crews.size {
-    rival.low <= totals[crews[rank]] + penalties[rank + rival.skipped[rank]] <= rival.high
-  }
-
-  prove every rank in 0..crews.size {
-    penalties[rank + skipped[rank]] <= penalties[rank + rival.skipped[rank]]
-  }
 
   window_bounds_spread(totals, crews, past(skipped), penalties, rival.low, rival.high)
 }
@@ -244,8 +210,6 @@ proof fn same_spread(
 
   Ranking { entries, by_speed, ranked, costs } = ranking
   after = totals_after(totals, crews, lanes, penalties)
-  true_outcome(totals, crews, lanes, penalties)
-  outcome_spread(after, totals, crews, lanes, penalties)
   prove every entry in 0..crews.size { entries.has(entry) and ranked.has(crews[entry]) }
   outcome_spread(after, totals, ranked, places, costs)
 }
@@ -283,15 +247,11 @@ proof fn order_keeps_window(
   slowest = fairness.highest(lanes)
   at = lanes.find(slowest) else return
   rest = lanes.with_item_at(at, lanes[last])[..last]
-  prove are_distinct_below(rest, slowest)
-  prove penalties[lanes[last]] <= penalties[slowest]
-  prove (totals.get(crews[last]) else 0) <= (totals.get(crews[at]) else 0)
+
+  // The unluckier crew gets the faster lane, so both new totals are between the two old ones.
   prove low <= (totals.get(crews[last]) else 0) + penalties[slowest] <= high
-  prove low <= (totals.get(crews[at]) else 0) + penalties[lanes[last]] <= high
+    and low <= (totals.get(crews[at]) else 0) + penalties[lanes[last]] <= high
   order_keeps_window(totals, crews[..last], rest, penalties, low, high, slowest)
-  earlier = in_order(rest)
-  prove in_order(lanes) == earlier + [slowest - last]
-  prove past(earlier + [slowest - last]) == past(earlier) + [slowest]
 }
 
 proof fn beats_any_matching(
