@@ -59,6 +59,10 @@ fn run(options: Options) -> Text {
 
 fn read_schedule(options: Options) -> Schedule {
   claim if succeeds { result.lane_count == options.lanes }
+  claim if succeeds and options.schedule is none {
+    options.heats == result.heats.size
+      and every heat in result.heats { heat == range_list(0, result.crews.size) }
+  }
 
   names = options.crews.split(',').map(name => Text(name))
   file = options.schedule else {

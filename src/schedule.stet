@@ -60,6 +60,11 @@ pub fn ScheduleError.message(self) -> Text {
 // Every crew races in every heat.
 pub fn Schedule.all_race(names: [Text], lane_count: Int, heat_count: HeatCount) -> Schedule {
   claim if succeeds { result.lane_count == lane_count }
+  claim if succeeds {
+    result.crews.size == names.size
+      and result.heats.size == heat_count
+      and every heat in result.heats { heat == range_list(0, names.size) }
+  }
 
   crews = crew_names(names)
   if crews.size > lane_count { fail ScheduleError.too_few_lanes(crews.size, lane_count) }
@@ -137,7 +142,7 @@ fn entrants(row: [Text], keys: [Text], heat: Int) -> List<Int> {
 
 // Trims the names, and checks that they tell the crews apart.
 fn crew_names(names: [Text]) -> List<Text> {
-  claim if succeeds { are_told_apart(result) }
+  claim if succeeds { result.size == names.size and are_told_apart(result) }
 
   if names.is_empty() { fail ScheduleError.no_crews }
   var crews = List<Text>(), seen = Set<Text>()
