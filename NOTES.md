@@ -5,6 +5,9 @@
   says that rule 7 must hold, and also that a full course's report stays as it was. They clash where
   a schedule lists the same crews in differing orders, and the search misses 0, as it often does with
   seven crews or more. Rule 7 wins on just those inputs.
+- **Should a reading between two half meters be able to block a lane?** Only the half meters are
+  looked at. So readings of 0, -10 and 0 m/s at 100, 100.25 and 100.5 m leave the lane open, though
+  no boat could pass the middle one.
 
 ## Rules that must always hold
 1. In every heat, each racing crew gets exactly one lane, and no lane gets two crews.
@@ -16,6 +19,8 @@
 6. No draw is made for a course with a lane that can't be rowed.
 7. When every crew races in every heat, and the number of heats is a multiple of the number of
    crews, the spread is 0, however many lanes are spare and in whatever order a heat lists its crews.
+8. No one heat can be redrawn to make the spread smaller.
+9. The printed tables show the draw, and the last line has its spread and the fairer rotation's.
 
 ## Other rules
 - A penalty is the time lost to the fastest lane. So where crews race different numbers of heats, a

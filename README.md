@@ -57,20 +57,50 @@ reading or the last measured lane, it stays the same.
       --schedule heats.csv --readings river.csv
 
 ## What's proved
+These hold for any run that finishes. That a run does finish, without a panic, isn't proved.
+
+**The draw**
 - In every heat, each racing crew gets exactly one lane, and no lane gets two crews.
 - The spread is never worse than that of either simple rotation.
 - A rotation with no spread is itself the draw. If both have none, it's the one through all the
   lanes.
 - When every crew races in every heat, and the number of heats is a multiple of the number of crews,
   the spread is 0, however many lanes are spare.
+- Each heat's matching gives the least spread possible, given the other heats. So no one heat of the
+  finished draw can be redrawn to make the spread smaller. Redrawing several at once may do better.
 - A crew's total is the sum of its lanes' penalties, and the spread is the largest total less the
   smallest.
+
+**The lanes**
 - Given the lanes' times, a lane's penalty is the time that it loses to the fastest.
-- The program never reads the clock or the system's random numbers.
+- The lanes' times and penalties depend only on the course, the boat's speed, and the seed or the
+  readings. The crews, their order and the heats make no difference.
+- No draw is made unless the boat can hold its lane and make headway at every half meter of every
+  lane, and a current is only called too strong for a lane where it can't. The proof takes the
+  current at each point as given, and says nothing of the water between those points.
+- At those points, no boat gets through a head or cross current that's faster than it is. That's
+  proved for boats of 0.001 to 1,000 m/s and currents up to 1,000 m/s, to within a billionth of a m/s.
+
+**The report**
+- The tables' cells have each lane's time and penalty, each racing crew's name in its lane and no
+  other, a `-` in just the empty lanes, and each crew's total, with the luckiest and unluckiest
+  marked. The proof stops at the cells, which a library then lines up.
+- The last line's figures are that draw's spread and the smaller of the two rotations' spreads.
+- Apart from `--help`, a run that exits with 0 prints that report and nothing else. If the input is
+  refused, no part of a report is printed.
+- The same schedule, course, speed and current always give the same report. The program never reads
+  the clock or the system's random numbers.
 
 ## What's only tested
-- Reading the options and the files, and laying out the report.
-- The lanes' times, and that a lane that can't be rowed is refused.
-- That the order of the crews doesn't change a lane's penalty, and that a seed repeats its draw.
-- That each heat's matching gives the least spread possible, given the other heats. The whole draw
-  comes from a search, which finds the best draw in the small cases tested, but may miss it in others.
+- Reading the options, the crews' names and the two kinds of file.
+- The current that a seed or the readings give at each point, and the lanes' times.
+- That valid input is accepted, and that a lane is only refused as too slow if it takes over 49 days.
+- That the tables are lined up, and that a seed's draw stays the same from one version to the next.
+- How near the whole search comes to the best draw. It finds the best one in the cases tested, which
+  are up to four crews in three heats, and 16 regattas of 12 crews on 6 lanes in two or three rounds.
+  Another 24, of 6 to 24 crews, are held to the spreads that it reaches today. It can miss the best
+  draw, most often with lanes to spare.
+
+## What's checked as it runs
+- The options' ranges, and that a reading's numbers are finite. Bad input is refused.
+- Indexes and integer arithmetic. A slip there stops the run, and doesn't print a wrong draw.
