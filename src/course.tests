@@ -90,3 +90,13 @@ test "a current that isn't a number can't be rowed" {
   expect times_in_steady(not_a_number, 0.0) fails :too_strong(0, 0)
   expect times_in_steady(0.0, not_a_number) fails :too_strong(0, 0)
 }
+
+test "a lane is only too slow to count once it takes over 49 days" {
+  day = 86_400.0
+  still = Vector { along: 0.0, across: 0.0 }
+  slow = Course { length: 1, lane_count: 1, boat_speed: 1.0 / (49.0 * day) }
+  expect slow.lane_times(_ => still) == [4_233_600_000]
+
+  slower = Course { ..slow, boat_speed: 1.0 / each(50.0 * day, 1e300) }
+  expect slower.lane_times(_ => still) fails :too_slow(0)
+}
