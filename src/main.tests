@@ -43,6 +43,20 @@ test "crews that can't be drawn are refused" with scenarios {
   })
 }
 
+test "a name that would be printed like another, a dash or nothing is refused" with scenarios {
+  with_tool(() => {
+    (crews, reason) = each(
+      ("Avon,Avon\u{200e}", "two crews are called"),
+      ("A\u{1}B,A\u{2}B", "two crews are called"),
+      ("Avon,-\u{200e}", `a crew can't be called "-"`),
+      ("Avon,\u{200b}", "a crew's name is blank"),
+    )
+    outcome = run_command("--length 500 --lanes 3 --heats 2 --seed 7 --crews {crews}")
+    expect outcome.exit_code == 2 and outcome.stdout == ""
+    expect outcome.stderr.contains(reason)
+  })
+}
+
 // The lane table comes first in a report.
 fn lane_table_for(crews: Str) -> Text {
   outcome = run_command("--length 500 --lanes 4 --heats 3 --seed 7 --crews {crews}")
