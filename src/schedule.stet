@@ -14,6 +14,7 @@ pub type Schedule {
     heat.size <= @lane_count and are_distinct_below(heat, @crews.size)
   }
   claim are_told_apart(@crews)
+  claim are_printed_apart(@crews)
 
 // No two crews have the same name, and none has the dash that stands for an empty lane.
 pub spec fn are_told_apart(names: [Text]) -> Bool {
@@ -21,6 +22,18 @@ pub spec fn are_told_apart(names: [Text]) -> Bool {
     names[i] != "-" and every j in 0..i { names[i] != names[j] }
   }
 }
+
+// The same goes for the names as a table prints them, and none is printed as an empty cell.
+spec fn are_printed_apart(names: [Text]) -> Bool {
+  every i in 0..names.size {
+    printed(names[i]) != printed("-")
+      and printed(names[i]) != printed("")
+      and every j in 0..i { printed(names[i]) != printed(names[j]) }
+  }
+}
+
+// A table leaves some characters out, and replaces others.
+fn printed(name: Str) -> Text { unicode.format_table([[name]], []) }
 
 // No number appears twice, and each is from 0 up to the limit.
 pub spec fn are_distinct_below(numbers: [Int], limit: Int) -> Bool {
@@ -143,6 +156,7 @@ fn entrants(row: [Text], keys: [Text], heat: Int) -> List<Int> {
 // Trims the names, and checks that they tell the crews apart.
 fn crew_names(names: [Text]) -> List<Text> {
   claim if succeeds { result.size == names.size and are_told_apart(result) }
+  claim if succeeds { are_printed_apart(result) }
 
   if names.is_empty() { fail ScheduleError.no_crews }
   var crews = List<Text>(), seen = Set<Text>()

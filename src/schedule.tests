@@ -22,3 +22,42 @@ expect two_lanes("Avon,Cam\nDee,dee") fails ScheduleError.entered_twice(1, "dee"
 expect two_lanes("Avon,Cam,Dee") fails ScheduleError.crowded_heat(0, 3, 2)
 expect two_lanes("Avon,Dee") fails ScheduleError.never_races("Cam")
 expect two_lanes("") fails ScheduleError.never_races("Avon")
+
+// What's typed, and what a reader sees of it, in lower case. "?" stands for U+FFFD.
+table Piece      | typed: Str | seen: Str {
+  capital        | "A"        | "a"
+  small          | "a"        | "a"
+  dash           | "-"        | "-"
+  space          | " "        | " "
+  no_break_space | "\u{a0}"   | " "
+  wide_space     | "\u{3000}" | " "
+  direction_mark | "\u{200e}" | ""
+  zero_width     | "\u{200b}" | ""
+  joiner         | "\u{200d}" | ""
+  order_mark     | "\u{feff}" | ""
+  selector       | "\u{fe0f}" | ""
+  control        | "\u{1}"    | "?"
+  escape         | "\u{1b}"   | "?"
+  override       | "\u{202e}" | "?"
+  replacement    | "\u{fffd}" | "?"
+}
+
+type Name = [Piece?; 4]
+
+fn as_typed(name: Name) -> Text { name[..].filter_map(piece => piece?.typed).join("") }
+
+fn as_seen(name: Name) -> Text {
+  name[..].filter_map(piece => piece?.seen).join("").words().list().join(" ")
+}
+
+test "crews are accepted just when a reader can tell them apart, and from an empty lane" (
+  first: Name,
+  second: Name,
+) {
+  names = [as_typed(first), as_typed(second)]
+  if Set.of(["", "-", as_seen(first), as_seen(second)]).size == 4 {
+    expect Schedule.all_race(names, 2, 1) succeeds
+  } else {
+    expect Schedule.all_race(names, 2, 1) fails _
+  }
+}
