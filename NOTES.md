@@ -36,8 +36,10 @@
   of lanes. The seed only picks the river: the search itself is the same on every run.
 - Any lane may be left empty, even one between two crews, if that's fairer.
 - Listing the crews in another order may change who gets which lanes.
-- Names are compared without regard to case or spaces at either end, and can't contain a comma. A
-  blank or repeated name is refused, and so is `-`, which stands for an empty lane.
+- Names are compared as they're printed, without regard to case, extra spaces or invisible
+  characters, and can't contain a comma. A blank or repeated name is refused, and so is `-`, which
+  stands for an empty lane. Letters that only look alike, such as a Latin and a Cyrillic A, still
+  make different names.
 - A schedule is refused if a heat has an unknown crew, a crew twice or more crews than lanes, or if
   a crew is in no heat. Blank cells and rows are passed over.
 - Readings are refused if there are none, if a column is unknown, or if two are at the same point.

@@ -91,7 +91,7 @@ pub fn Schedule.parse(names: [Text], lane_count: Int, text: Str) -> Schedule {
   claim if succeeds { result.lane_count == lane_count }
 
   crews = crew_names(names)
-  keys = crews.map(name => unicode.name_key(name))
+  keys = crews.map(name => name_key(name))
   var heats = List<List<Int>>()
   for row in csv.rows(text, ',') {
     entered = entrants(row, keys, heats.size)
@@ -144,8 +144,9 @@ fn entrants(row: [Text], keys: [Text], heat: Int) -> List<Int> {
   var entered = List<Int>()
   for cell in row {
     name = unicode.trim(cell)
-    if name.is_empty() { continue }
-    crew = keys.find(unicode.name_key(name)) else fail ScheduleError.unknown_crew(heat, name)
+    key = name_key(name)
+    if key == name_key("") { continue }
+    crew = keys.find(key) else fail ScheduleError.unknown_crew(heat, name)
     if entered.has(crew) { fail ScheduleError.entered_twice(heat, name) }
     entered.push(crew)
   }
@@ -161,16 +162,30 @@ fn crew_names(names: [Text]) -> List<Text> {
   if names.is_empty() { fail ScheduleError.no_crews }
   var crews = List<Text>(), seen = Set<Text>()
   for typed in names {
-    invariant every earlier in crews { seen.has(unicode.name_key(earlier)) }
+    invariant every earlier in crews { seen.has(name_key(earlier)) }
 
     name = unicode.trim(typed)
-    if name.is_empty() { fail ScheduleError.blank_name }
-    if name == "-" { fail ScheduleError.dash_name }
-    if not seen.add(unicode.name_key(name)) { fail ScheduleError.same_name(name) }
+    key = name_key(name)
+    if key == name_key("") { fail ScheduleError.blank_name }
+    if key == name_key("-") { fail ScheduleError.dash_name }
+    if not seen.add(key) { fail ScheduleError.same_name(name) }
     crews.push(name)
   }
 
   crews
+}
+
+// Names are compared as the report prints them, since that's all that a crew has to go by.
+fn name_key(name: Str) -> Text { as_read(printed(name)) }
+
+// Leaves out what a reader doesn't see or doesn't count: invisible characters, spacing and case.
+fn as_read(text: Str) -> Text {
+  var visible = ""
+  for character in text.chars {
+    if not unicode.is_default_ignorable(character) { visible.push_char(character) }
+  }
+
+  unicode.name_key(unicode.words(visible).join(" "))
 }
 
 // A heat has as many crews as the regatta just when it has every one of them.

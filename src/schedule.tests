@@ -17,6 +17,11 @@ test "a schedule has a row for each heat, and its blanks are passed over" {
   expect two_lanes("Dee, avon\r\n,,\r\n\r\n\"Cam\",,\r\nCam,Dee").heats == [[2, 0], [1], [1, 2]]
 }
 
+test "a schedule's names are read as they look" {
+  plan = Schedule.parse(["Avon A", "Cam"], 2, "Avon\u{a0}A,\u{200b}\n\u{feff}Cam,Avon  A\u{200e}")
+  expect plan.heats == [[0], [1, 0]]
+}
+
 expect two_lanes("Avon,Cam\nDee,Exe") fails ScheduleError.unknown_crew(1, "Exe")
 expect two_lanes("Avon,Cam\nDee,dee") fails ScheduleError.entered_twice(1, "dee")
 expect two_lanes("Avon,Cam,Dee") fails ScheduleError.crowded_heat(0, 3, 2)
