@@ -248,6 +248,15 @@ test "a lane that can't be rowed is refused, even if it could be left empty" wit
   })
 }
 
+test "a reading that's too strong blocks its lane, even between two half meters" with scenarios {
+  with_tool(() => {
+    lane_2 = each("2,100,0\n2,100.25,-10\n2,100.5,0", "2,90,0\n2,100.2,-5.05\n2,110,0")
+    write_file("river.csv", "lane,distance,along\n1,0,0\n{lane_2}\n")
+    expect run_command("{two_crews} --readings river.csv")
+      == refused("lane 2 can't be rowed: at 100 m, the current is too strong for the boat")
+  })
+}
+
 const three_crews = "--length 1000 --lanes 2 --crews A,B,C"
 
 test "a schedule says who races in each heat" with scenarios {
