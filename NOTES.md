@@ -5,9 +5,6 @@
   says that rule 7 must hold, and also that a full course's report stays as it was. They clash where
   a schedule lists the same crews in differing orders, and the search misses 0, as it often does with
   seven crews or more. Rule 7 wins on just those inputs.
-- **Should a reading between two half meters be able to block a lane?** Only the half meters are
-  looked at. So readings of 0, -10 and 0 m/s at 100, 100.25 and 100.5 m leave the lane open, though
-  no boat could pass the middle one.
 
 ## Rules that must always hold
 1. In every heat, each racing crew gets exactly one lane, and no lane gets two crews.
@@ -29,8 +26,9 @@
   crews than lanes.
 - All crews row at the same speed, down the middle of lanes that are 13.5 m wide. They steer into a
   cross current to hold their lane, which slows them whichever side it comes from.
-- The current is sampled every half meter. A lane can't be rowed if at any such point the boat can't
-  both hold it and make headway.
+- A lane's time comes from the current at every half meter. A lane can't be rowed if the boat can't
+  both hold it and make headway at one of those points, or level with a reading that its current
+  comes from. The refusal gives the place to the nearest meter.
 - A lane's time is rounded to a millisecond, and one over 49 days is refused.
 - A seed's river flows toward the finish at about 0.3 m/s, and is the same for any length or number
   of lanes. The seed only picks the river: the search itself is the same on every run.

@@ -76,8 +76,9 @@ These hold for any run that finishes. That a run does finish, without a panic, i
 - The lanes' times and penalties depend only on the course, the boat's speed, and the seed or the
   readings. The crews, their order and the heats make no difference.
 - No draw is made unless the boat can hold its lane and make headway at every half meter of every
-  lane, and a current is only called too strong for a lane where it can't. The proof takes the
-  current at each point as given, and says nothing of the water between those points.
+  lane, and level with each reading that was found for that lane. A current is only called too
+  strong for a lane where it can't. The proof takes the current at each point as given. Finding a
+  lane's readings, and that the water between those points can then be rowed too, is only tested.
 - At those points, no boat gets through a head or cross current that's faster than it is. That's
   proved for boats of 0.001 to 1,000 m/s and currents up to 1,000 m/s, to within a billionth of a m/s.
 

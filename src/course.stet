@@ -37,6 +37,30 @@ pub spec fn Course.can_row_lane(self, lane: Int, current_at: fn(Vector) -> Vecto
   }
 }
 
+// The boat can row the lane at each of these distances from the start that's on the course.
+pub spec fn Course.can_row_at(
+  self,
+  lane: Int,
+  distances: [F64],
+  current_at: fn(Vector) -> Vector,
+) -> Bool {
+  every distance in distances {
+    if 0.0 <= distance <= F64(@length) {
+      can_row(@boat_speed, current_at(layout.point(lane, distance)))
+    }
+  }
+}
+
+// Fails if the current is too strong at one of these distances, which needn't be half meters.
+pub fn Course.check_points(self, lane: Int, distances: [F64], current_at: fn(Vector) -> Vector) {
+  claim succeeds == @can_row_at(lane, distances, current_at)
+  claim if fails { fails :too_strong(lane, _) }
+
+  for distance in distances {
+    if 0.0 <= distance <= F64(@length) { _ = @pace(lane, distance, current_at) }
+  }
+}
+
 // Returns the time to row each lane. `current_at` gives the current at a position.
 pub fn Course.lane_times(self, current_at: fn(Vector) -> Vector) -> List<Milliseconds> {
   claim if succeeds {

@@ -16,12 +16,26 @@ fn Current.at(self, position: Vector) -> Vector {
   }
 }
 
+fn Current.reading_distances(self, lane: Int) -> List<F64> {
+  match self {
+    :measured(readings) => readings.distances_for(lane)
+    :seeded(_) => []
+  }
+}
+
 pub fn draw_lanes(plan: Schedule, venue: Course, current: Current) -> Text {
   proved require plan.lane_count == venue.lane_count
 
   // There's no report unless every lane can be rowed.
   claim if succeeds {
-    every lane in 0..venue.lane_count { venue.can_row_lane(lane, position => current.at(position)) }
+    every lane in 0..venue.lane_count {
+      venue.can_row_lane(lane, position => current.at(position))
+        and venue.can_row_at(
+          lane,
+          current.reading_distances(lane),
+          position => current.at(position),
+        )
+    }
   }
 
   // The report shows the fair draw for these lanes.
@@ -35,6 +49,12 @@ pub fn draw_lanes(plan: Schedule, venue: Course, current: Current) -> Text {
   claim if succeeds { result.starts_with(lane_table(venue, current)) }
 
   times = lane_times(venue, current)
+
+  // Timing a lane only looks at its half meters, and a reading may lie between two of them.
+  for lane in 0..venue.lane_count {
+    venue.check_points(lane, current.reading_distances(lane), position => current.at(position))
+  }
+
   penalties = course.penalties(times)
   report.render(plan, times, penalties, balance.fair_draw(plan, penalties))
 }

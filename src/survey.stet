@@ -74,6 +74,13 @@ pub fn Survey.current_at(self, position: Vector) -> Vector {
   )
 }
 
+// Returns the distances of the readings that a lane's current comes from. It changes evenly between
+// them, so a boat that can row at each of them, and at the course's ends, can row all the way.
+pub fn Survey.distances_for(self, lane: Int) -> List<F64> {
+  (near, far) = neighbors(@profiles, layout.lane_start(lane).across, side => side.across)
+  @profiles[near..=far].flat_map(side => side.samples.map(sample => sample.at))
+}
+
 // Returns this lane's current at a distance from the start, as a point on a line across the course.
 fn Profile.sample(self, distance: F64) -> Sample {
   (before, after) = neighbors(@samples, distance, sample => sample.at)
