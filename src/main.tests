@@ -216,6 +216,16 @@ test "the current comes from readings or a seed, and not both" with scenarios {
   })
 }
 
+test "an option that's given twice is refused, and not half ignored" with scenarios {
+  with_tool(() => {
+    write_file("upper.csv", "lane,distance,along\n1,0,0\n2,0,-1\n")
+    write_file("lower.csv", "lane,distance,along\n1,1000,0\n2,1000,0\n")
+    (option, value) = each(("--readings", "lower.csv"), ("--crews", "C"), ("--heats", "2"))
+    expect run_command("{two_crews} --readings upper.csv {option} {value}")
+      == refused("{option} was given twice (see --help)")
+  })
+}
+
 test "bad readings are refused" with scenarios {
   with_tool(() => {
     command = "{two_crews} --readings river.csv"
