@@ -34,6 +34,7 @@
   of lanes. The seed only picks the river: the search itself is the same on every run.
 - Any lane may be left empty, even one between two crews, if that's fairer.
 - Listing the crews in another order may change who gets which lanes.
+- An option that's given twice is refused, so that no crews or readings are silently left out.
 - Names are compared as they're printed, without regard to case, extra spaces or invisible
   characters, and can't contain a comma. A blank or repeated name is refused, and so is `-`, which
   stands for an empty lane. Letters that only look alike, such as a Latin and a Cyrillic A, still

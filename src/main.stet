@@ -126,7 +126,7 @@ fn main() -> u8 {
     any cli.read<Options>(_, _, _, _, _) returned given { identical(given, options) }
   }
 
-  options = cli.read<Options>("fairlanes") catch e { return cli.report(e) }
+  options = cli.read<Options>("fairlanes", reject_repeats: true) catch e { return cli.report(e) }
   output = run(options) catch e {
     return io.report(2, "fairlanes: {system.unquoted_line(e.message)}")
   }
