@@ -67,3 +67,13 @@ test "there's a draw just when the readings leave no point of any lane too stron
     expect draw_lanes(plan, venue, current) succeeds
   }
 }
+
+test "a reading beside the course can block an unmeasured lane between two half meters" {
+  readings = Survey.parse("lane,distance,along\n1,0,0\n3,1,0\n3,1.25,-20\n3,1.5,0")
+  venue = Course { length: 3, lane_count: 2, boat_speed: 5.0 }
+  expect draw_lanes(
+    Schedule.all_race(["Avon"], 2, 1),
+    venue,
+    :measured(readings),
+  ) fails :too_strong(1, 1)
+}
