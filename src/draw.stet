@@ -14,12 +14,15 @@ pub spec fn is_valid(plan: Schedule, draw: [List<Int>]) -> Bool {
 }
 
 // Crews take the first `width` lanes in order, starting one lane further on in each heat.
+spec fn rotates_through(draw: [List<Int>], width: Int) -> Bool {
+  every heat, lanes in draw {
+    every entry, lane in lanes { width > 0 and lane == (heat + entry) % width }
+  }
+}
+
 pub fn rotation(plan: Schedule, width: Int) -> Draw {
   proved require every crews in plan.heats { crews.size <= width <= plan.lane_count }
-  claim is_valid(plan, result)
-  claim every heat, lanes in result {
-    every entry, lane in lanes { lane == (heat + entry) % width }
-  }
+  claim is_valid(plan, result) and rotates_through(result, width)
 
   List.filled_by(plan.heats.size, heat => {
     List.filled_by(plan.heats[heat].size, entry => (heat + entry) % width)
@@ -27,8 +30,17 @@ pub fn rotation(plan: Schedule, width: Int) -> Draw {
 }
 
 // The two simple rotations go through all the lanes, and through just as many as the heats need.
-pub fn full_rotation(plan: Schedule) -> Draw { rotation(plan, plan.lane_count) }
-pub fn narrow_rotation(plan: Schedule) -> Draw { rotation(plan, plan.largest_heat()) }
+pub fn full_rotation(plan: Schedule) -> Draw {
+  claim is_valid(plan, result) and rotates_through(result, plan.lane_count)
+
+  rotation(plan, plan.lane_count)
+}
+
+pub fn narrow_rotation(plan: Schedule) -> Draw {
+  claim is_valid(plan, result) and rotates_through(result, plan.largest_heat())
+
+  rotation(plan, plan.largest_heat())
+}
 
 // Returns the simple rotation with the smaller spread, which is the full one if they tie.
 pub fn best_rotation(plan: Schedule, penalties: [Milliseconds]) -> Draw {
