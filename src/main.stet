@@ -122,6 +122,9 @@ fn main() -> u8 {
     any run(_) returned output { io.printed() == output.bytes }
   }
 
+  // Only a report or the help ends with 0, so a script can't take a refusal for a draw.
+  claim result != 0 or run returned _ or cli.report returned 0
+
   claim before run(options) {
     any cli.read<Options>(_, _, _, _, _) returned given { identical(given, options) }
   }
