@@ -5,6 +5,15 @@
   says that rule 7 must hold, and also that a full course's report stays as it was. They clash where
   a schedule lists the same crews in differing orders, and the search misses 0, as it often does with
   seven crews or more. Rule 7 wins on just those inputs.
+- **Should a lane's time follow the readings between the half meters?** It comes from the half meters
+  alone, so it can be a few milliseconds out where the current changes sharply, and far more where it
+  nearly stops the boat. On 2,000 m of still water with readings of 0, -4.99 and 0 m/s at 990, 1,000
+  and 1,010 m, it's 444.289 s and should be 420.908 s. Integrating exactly would change some
+  published draws.
+- **Should the search try harder when lanes are spare?** Each heat's matching is the best given the
+  others, but the whole draw may not be. Six crews in three heats on eight lanes of 2,000 m miss the
+  best draw for five of seeds 1 to 10. Seed 1 gives 0.159 s, where 0.004 s is possible. A better
+  search would change published draws.
 
 ## Rules that must always hold
 1. In every heat, each racing crew gets exactly one lane, and no lane gets two crews.
@@ -43,4 +52,6 @@
   a crew is in no heat. Blank cells and rows are passed over.
 - Readings are refused if there are none, if a column is unknown, or if two are at the same point.
   Those beyond the course's ends or its last lane are accepted, so one survey serves a smaller course.
-- There's no limit on lanes, crews or heats but memory. A run that exhausts it exits with 102.
+- There's no limit on length, lanes, crews or heats but time and memory. Every meter of a lane is
+  worked out before it's refused as too slow, so an absurd length can run for hours. A run that
+  exhausts memory exits with 102.

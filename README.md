@@ -27,8 +27,8 @@ Build it with `stet build -o fairlanes`, and run it:
     Spread: 0.002 s (a simple rotation gives 2.604 s)
 
 `--length` is in whole meters, and `--speed` is a boat's speed in still water, 5 m/s by default. A
-`-` in the draw is an empty lane. It exits with 2 if the input is refused, and with 3 if the output
-couldn't be written.
+`-` in the draw is an empty lane. It exits with 2 if the input is refused, and with 3 if the report
+couldn't be written. If its reader stops early, as `head` does, it may end quietly with 141.
 
 In a simple rotation, heat 1's crews take lanes 1, 2, 3 and so on, in the order that they're listed
 for the heat. Each later heat starts one lane further on, and wraps around. There are two: one goes
@@ -86,6 +86,8 @@ These hold for any run that finishes. That a run does finish, without a panic, i
 - The tables' cells have each lane's time and penalty, each racing crew's name in its lane and no
   other, a `-` in just the empty lanes, and each crew's total, with the luckiest and unluckiest
   marked. The proof stops at the cells, which a library then lines up.
+- No two crews' names are printed as the same text, and none as a `-` or an empty cell. That names
+  which differ only in spaces or invisible characters are refused too is only tested.
 - The last line's figures are that draw's spread and the smaller of the two rotations' spreads.
 - Apart from `--help`, a run that exits with 0 prints that report and nothing else. If the input is
   refused, no part of a report is printed.
