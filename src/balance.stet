@@ -35,7 +35,7 @@ pub fn fair_draw(
   }
 
   claim if plan.has_whole_cycles() { draw.spread_of(plan, penalties, result) == 0 }
-  claim is_settled(plan, penalties, result) by { no_spread_is_settled(plan, penalties, result) }
+  claim is_settled(plan, penalties, result)
 
   simple = draw.best_rotation(plan, penalties)
   to_beat = draw.spread(plan, penalties, simple)

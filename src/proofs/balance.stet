@@ -22,9 +22,3 @@ proof fn redrawn(
   claim matching.spread_after(others, plan.heats[heat], matched, penalties)
     == draw.spread_of(plan, penalties, lanes.with_item_at(heat, matched))
 }
-
-proof fn no_spread_is_settled(plan: Schedule, penalties: [u32], lanes: [List<Int>]) {
-  claim if lanes.size == plan.heats.size and draw.spread_of(plan, penalties, lanes) == 0 {
-    is_settled(plan, penalties, lanes)
-  }
-}
