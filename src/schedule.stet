@@ -33,7 +33,7 @@ spec fn are_printed_apart(names: [Text]) -> Bool {
 }
 
 // A table leaves some characters out, and replaces others.
-fn printed(name: Str) -> Text { unicode.format_table([[name]], []) }
+spec fn printed(name: Str) -> Text { unicode.format_table([[name]], []) }
 
 // No number appears twice, and each is from 0 up to the limit.
 pub spec fn are_distinct_below(numbers: [Int], limit: Int) -> Bool {
@@ -176,7 +176,11 @@ fn crew_names(names: [Text]) -> List<Text> {
 }
 
 // Names are compared as the report prints them, since that's all that a crew has to go by.
-fn name_key(name: Str) -> Text { as_read(printed(name)) }
+fn name_key(name: Str) -> Text {
+  claim result == as_read(printed(name))
+
+  as_read(unicode.format_table([[name]], []))
+}
 
 // Leaves out what a reader doesn't see or doesn't count: invisible characters, spacing and case.
 fn as_read(text: Str) -> Text {
