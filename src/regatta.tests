@@ -3,8 +3,10 @@ type Lane = Int where 1 <= it <= 4
 // In eighths of a meter, from before the start of a 3 m course to past its finish.
 type Eighths = Int where -4 <= it <= 28
 
-// In meters a second. A boat of 4.1 m/s is stopped by some of these, and is never at the very edge.
+// In meters a second. The boat's speed is an odd one, so that no current between two readings comes
+// to exactly that, where rounding would decide. course.tests has those ties.
 type Flow = Int where -5 <= it <= 5
+const boat_speed = 4.123_456_7
 
 data Measurement { lane: Lane, eighths: Eighths, along: Flow, across: Flow }
 
@@ -35,7 +37,9 @@ fn current_in(readings: [Measurement], lane: Int, eighths: Int) -> Vector {
 }
 
 // To stand still, the boat would have to row against all of the current but what's behind it.
-fn stops_boat(current: Vector) -> Bool { min(current.along, 0.0).hypot(current.across) >= 4.1 }
+fn stops_boat(current: Vector) -> Bool {
+  min(current.along, 0.0).hypot(current.across) >= boat_speed
+}
 
 test "there's a draw just when the readings leave no point of any lane too strong to row" (
   drawn: [Measurement; 8],
@@ -59,7 +63,7 @@ test "there's a draw just when the readings leave no point of any lane too stron
   }
 
   plan = Schedule.all_race(["Avon"], lane_count, 1)
-  venue = Course { length: 3, lane_count, boat_speed: 4.1 }
+  venue = Course { length: 3, lane_count, boat_speed }
   current = Current.measured(Survey.parse(text))
   if is_blocked {
     expect draw_lanes(plan, venue, current) fails :too_strong(_, _)
