@@ -1,32 +1,28 @@
 # Notes
 
 ## Open questions
-- **Does a full course also get a spread of 0 from whole cycles of heats?** The ticket on spare lanes
-  says that rule 7 must hold, and also that a full course's report stays as it was. They clash where
-  a schedule lists the same crews in differing orders, and the search misses 0, as it often does with
-  seven crews or more. Rule 7 wins on just those inputs.
-- **Should a lane's time follow the readings between the half meters?** It comes from the half meters
-  alone, so it can be a few milliseconds out where the current changes sharply, and far more where it
-  nearly stops the boat. On 2,000 m of still water with readings of 0, -4.99 and 0 m/s at 990, 1,000
-  and 1,010 m, it's 444.289 s and should be 420.908 s. Integrating exactly would change some
-  published draws.
-- **Should the search try harder when lanes are spare?** Each heat's matching is the best given the
-  others, but the whole draw may not be. Six crews in three heats on eight lanes of 2,000 m miss the
-  best draw for five of seeds 1 to 10. Seed 1 gives 0.159 s, where 0.004 s is possible. A better
-  search would change published draws.
+- **Should a mistake in a heat that `--through` drops still refuse the record?** The ticket only lets
+  off that heat's unknown crews. So a bad lane or penalty there, or a crew or lane twice, is refused.
+- **Should a record stay if its report then can't be printed?** It does, since it's whole, and the
+  message says so. The same command without `--save` prints the report again.
 
 ## Rules that must always hold
 1. In every heat, each racing crew gets exactly one lane, and no lane gets two crews.
-2. The spread of total penalties is never worse than that of either simple rotation.
-3. A crew's total is the sum of the penalties of the lanes that it's drawn in, and the spread is the
-   largest total less the smallest.
+2. The spread of total penalties is never worse than that of either simple rotation of the new heats,
+   on top of what's carried.
+3. A crew's total is the sum of its recorded penalties and those of the new lanes that it's drawn in.
+   The spread is the largest total less the smallest, among the crews that are in a new heat.
 4. A lane's penalty is the same however the crews are ordered.
 5. The same seed and inputs produce the same draw.
 6. No draw is made for a course with a lane that can't be rowed.
-7. When every crew races in every heat, and the number of heats is a multiple of the number of
-   crews, the spread is 0, however many lanes are spare and in whatever order a heat lists its crews.
-8. No one heat can be redrawn to make the spread smaller.
+7. When every racing crew is in every new heat, and the number of new heats is a multiple of the
+   number of those crews, the spread is no larger than they carried in, which is 0 if nothing was
+   rowed. That holds on a full course or with lanes spare, in whatever order a heat lists its crews.
+8. No one new heat can be redrawn to make the spread smaller.
 9. The printed tables show the draw, and the last line has its spread and the fairer rotation's.
+10. A rowed heat never changes, and what one run saves the next carries to the millisecond.
+11. `--save` never overwrites, and doesn't change the report. A refused run writes nothing. If the
+    record can't be written whole, the run exits with 3, leaves no file and prints no report.
 
 ## Other rules
 - A penalty is the time lost to the fastest lane. So where crews race different numbers of heats, a
@@ -38,7 +34,7 @@
 - A lane's time comes from the current at every half meter. A lane can't be rowed if the boat can't
   both hold it and make headway at one of those points, or level with a reading that its current
   comes from. The refusal gives the place to the nearest meter.
-- A lane's time is rounded to a millisecond, and one over 49 days is refused.
+- A lane's time is rounded to a millisecond.
 - A seed's river flows toward the finish at about 0.3 m/s, and is the same for any length or number
   of lanes. The seed only picks the river: the search itself is the same on every run.
 - Any lane may be left empty, even one between two crews, if that's fairer.
@@ -48,8 +44,18 @@
   characters, and can't contain a comma. A blank or repeated name is refused, and so is `-`, which
   stands for an empty lane. Letters that only look alike, such as a Latin and a Cyrillic A, still
   make different names.
-- A schedule is refused if a heat has an unknown crew, a crew twice or more crews than lanes, or if
-  a crew is in no heat. Blank cells and rows are passed over.
+- A schedule is refused if a heat has an unknown crew, a crew twice or more crews than lanes, if it
+  has no heats, or if a crew is in no heat, rowed or new. Blank cells and rows are passed over. A
+  refusal calls a heat by the number that the report would give it.
+- With `--heats`, the whole entry list races in every new heat, whoever has rowed.
+- New heats are numbered on from the highest heat that's kept, which may be below `--through`'s
+  number. A crew that's only in dropped heats hasn't rowed.
+- A record's columns may be in any order or case, and spaces around a cell don't count. A repeated
+  column is refused, and so is a cell under no column's name, unless it's blank.
+- A recorded penalty goes by its value, so 1.2500 is read as 1.250, and 1.2501 is refused. A heat or
+  lane is written without a decimal point, and none is numbered above 9,223,372,036,854,775,807.
+- A saved record spells the rowed heats' crews as in `--crews` too, and its lines end in LF. Names
+  are written as they are, so a spreadsheet may take one that begins with `=` for a formula.
 - Readings are refused if there are none, if a column is unknown, or if two are at the same point.
   Those beyond the course's ends or its last lane are accepted, so one survey serves a smaller course.
 - There's no limit on length, lanes, crews or heats but time and memory. Every meter of a lane is
