@@ -54,6 +54,8 @@
   column is refused, and so is a cell under no column's name, unless it's blank.
 - A recorded penalty goes by its value, so 1.2500 is read as 1.250, and 1.2501 is refused. A heat or
   lane is written without a decimal point, and none is numbered above 9,223,372,036,854,775,807.
+- A run that's killed while it saves may leave an empty file, which `--rowed` refuses, but never part
+  of a record.
 - A saved record spells the rowed heats' crews as in `--crews` too, and its lines end in LF. Names
   are written as they are, so a spreadsheet may take one that begins with `=` for a formula.
 - Readings are refused if there are none, if a column is unknown, or if two are at the same point.

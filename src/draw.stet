@@ -1,6 +1,7 @@
 // A lane draw, and what it costs each crew.
 import ./course { Milliseconds }
 import ./fairness
+import ./record { Record, Row }
 import ./schedule { Schedule, are_distinct_below }
 
 // For each heat, the lane of each of its crews, in the order that the schedule lists them.
@@ -88,6 +89,32 @@ pub fn add_heat(edit sums: [Int], crews: [Int], lanes: [Int], penalties: [Millis
   }
 
   for entry, racer in crews { sums[racer] += penalties[lanes[entry]] }
+}
+
+// Returns a row for each crew in each heat.
+pub fn recorded(plan: Schedule, penalties: [Milliseconds], draw: Draw) -> Record {
+  var rows = Record()
+  for heat in 0..plan.heats.size {
+    rows.append(recorded_heat(plan, penalties, heat, draw[heat]))
+  }
+
+  rows
+}
+
+fn recorded_heat(plan: Schedule, penalties: [Milliseconds], heat: Int, lanes: [Int]) -> Record {
+  var rows = Record()
+  for entry, crew in plan.heats[heat] {
+    lane = lanes[entry]
+    rows.push(Row {
+      heat: heat + 1,
+      lane: lane + 1,
+      crew: plan.crews[crew],
+      penalty: penalties[lane],
+    })
+  }
+
+  rows.sort_by(row => row.lane)
+  rows
 }
 
 // Returns the gap between the luckiest crew's total and the unluckiest crew's.

@@ -1,9 +1,11 @@
-// The command: reads the options, and prints the report.
+// The command: reads the options, saves any record, and prints the report.
 import cli
 import csv
 import io
 import system
 import ./course { Course }
+import ./draw
+import ./record
 import ./regatta { Current }
 import ./river { River }
 import ./schedule { Schedule }
@@ -19,6 +21,7 @@ data Options {
   readings: cli.File?,         // a CSV of measured currents: lane,distance,along,across
   seed: u64?,                  // or make up a plausible current from this number
   speed: course.Speed = 5.0,   // a boat's speed in still water, in m/s
+  save: cli.File?,             // also write a record of the draw to this new CSV file
 }
   where (heats is none) != (schedule is none), "give either --heats or --schedule",
     (readings is none) != (seed is none), "give either --readings or --seed"
@@ -34,7 +37,10 @@ claim never uses Random
 // Why no draw can be made from the input, in words for the organizer.
 type Refusal { message: Text }
 
-fn run(options: Options) -> Text {
+// What a run prints, and what it saves if it's asked to.
+data Output { report: Text, record: Text? }
+
+fn run(options: Options) -> Output {
   claim if succeeds {
     any read_schedule(given) returned plan {
       any read_current(readings, seed) returned current {
@@ -42,11 +48,24 @@ fn run(options: Options) -> Text {
           and identical(readings, options.readings)
           and seed == options.seed
           and plan.lane_count == options.lanes
-          and result == regatta.draw_lanes(
-            plan,
-            Course { length: options.length, lane_count: options.lanes, boat_speed: options.speed },
-            current,
-          )
+          and {
+            outcome = regatta.draw_lanes(
+              plan,
+              Course {
+                length: options.length,
+                lane_count: options.lanes,
+                boat_speed: options.speed,
+              },
+              current,
+            )
+            result.report == outcome.report
+              and if options.save is none {
+                result.record is none
+              } else {
+                result.record
+                  == record.to_csv(draw.recorded(plan, outcome.penalties, outcome.lanes))
+              }
+          }
       }
     }
   }
@@ -54,7 +73,13 @@ fn run(options: Options) -> Text {
   plan = read_schedule(options)
   current = read_current(options.readings, options.seed)
   venue = Course { length: options.length, lane_count: options.lanes, boat_speed: options.speed }
-  regatta.draw_lanes(plan, venue, current) catch e { fail Refusal { message: e.message() } }
+  outcome = regatta.draw_lanes(plan, venue, current) catch e {
+    fail Refusal { message: e.message() }
+  }
+
+  if options.save is none { return Output { report: outcome.report, record: none } }
+  rows = draw.recorded(plan, outcome.penalties, outcome.lanes)
+  Output { report: outcome.report, record: record.to_csv(rows) }
 }
 
 fn read_schedule(options: Options) -> Schedule {
@@ -114,12 +139,24 @@ fn read_text(file: cli.File) -> Text {
   io.read_text(file.path()) catch e { fail Refusal { message: e.unquoted() } }
 }
 
+// Takes the name with an empty file first. After that the file is this run's own, so it's safe to
+// remove if the save fails, which it can do even once the record is in place.
+fn save_record(path: Path, text: Str) {
+  // A folder's name that ends in a slash would otherwise fail for another reason.
+  if io.exists(path) { fail io.error(path, :exists) }
+  _ = io.create_new(path, replacing: none)
+  io.save(path, text) catch e {
+    io.remove(path)
+    fail e
+  }
+}
+
 fn main() -> u8 {
   // Nothing but the report is printed, apart from the help, and nothing at all for refused input.
   claim never uses Stdout except [cli.read, cli.report, io.with_stdout]
   claim before io.with_stdout(_) { run returned _ }
   claim if run returned _ and result == 0 {
-    any run(_) returned output { io.printed() == output.bytes }
+    any run(_) returned output { io.printed() == output.report.bytes }
   }
 
   // Only a report or the help ends with 0, so a script can't take a refusal for a draw.
@@ -134,7 +171,21 @@ fn main() -> u8 {
     return io.report(2, "fairlanes: {system.unquoted_line(e.message)}")
   }
 
-  io.with_stdout(print => print(output)) catch e {
+  if options.save is some(file) {
+    save_record(file.path(), output.record else panic("a run with --save has a record")) catch e {
+      if e.reason is :exists {
+        return io.report(2, "fairlanes: {file} already exists, and --save never overwrites")
+      }
+
+      return io.report(3, "fairlanes: the record wasn't saved: {e}")
+    }
+  }
+
+  io.with_stdout(print => print(output.report)) catch e {
+    if options.save is some(file) {
+      return io.report(3, "fairlanes: {file} was saved, but the output is incomplete: {e}")
+    }
+
     return io.report(3, "fairlanes: the output is incomplete: {e}")
   }
 

@@ -1,6 +1,7 @@
 // Makes the report from inputs that have been read. Its claims join up those of the other modules.
 import ./balance
 import ./course { Course, Milliseconds }
+import ./draw { Draw }
 import ./report
 import ./river { River }
 import ./schedule { Schedule }
@@ -23,7 +24,10 @@ fn Current.reading_distances(self, lane: Int) -> List<F64> {
   }
 }
 
-pub fn draw_lanes(plan: Schedule, venue: Course, current: Current) -> Text {
+// The report, and the draw that it shows.
+pub data Outcome { report: Text, penalties: List<Milliseconds>, lanes: Draw }
+
+pub fn draw_lanes(plan: Schedule, venue: Course, current: Current) -> Outcome {
   proved require plan.lane_count == venue.lane_count
 
   // There's no report unless every lane can be rowed.
@@ -42,11 +46,13 @@ pub fn draw_lanes(plan: Schedule, venue: Course, current: Current) -> Text {
   claim if succeeds {
     times = lane_times(venue, current)
     penalties = course.penalties(times)
-    result == report.render(plan, times, penalties, balance.fair_draw(plan, penalties))
+    result.penalties == penalties
+      and result.lanes == balance.fair_draw(plan, penalties)
+      and result.report == report.render(plan, times, penalties, balance.fair_draw(plan, penalties))
   }
 
   // It begins with a table of the lanes that's worked out without the crews or the heats.
-  claim if succeeds { result.starts_with(lane_table(venue, current)) }
+  claim if succeeds { result.report.starts_with(lane_table(venue, current)) }
 
   times = lane_times(venue, current)
 
@@ -56,7 +62,8 @@ pub fn draw_lanes(plan: Schedule, venue: Course, current: Current) -> Text {
   }
 
   penalties = course.penalties(times)
-  report.render(plan, times, penalties, balance.fair_draw(plan, penalties))
+  lanes = balance.fair_draw(plan, penalties)
+  Outcome { report: report.render(plan, times, penalties, lanes), penalties, lanes }
 }
 
 fn lane_times(venue: Course, current: Current) -> List<Milliseconds> {
