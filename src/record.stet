@@ -1,6 +1,8 @@
 // The record of a regatta's heats, which one run saves and the next one reads.
 import csv
+import unicode
 import ./course { Milliseconds }
+import ./schedule { name_key }
 
 // One crew in one heat. Heats and lanes count from 1, as they do in the file.
 pub data Row { heat: Int, lane: Int, crew: Text, penalty: Milliseconds }
@@ -11,6 +13,118 @@ pub type Record = List<Row>
 type Seconds = Decimal(3)
 
 const columns: List<Text> = ["heat", "lane", "crew", "penalty"]
+
+// Each `row` is the number that a spreadsheet shows beside it.
+pub type RecordError =
+  | missing_column(Text)
+  | unknown_column(Text)
+  | repeated_column(Text)
+  | stray_cell(row: Int, cell: Text)
+  | bad_number(row: Int, column: Text, cell: Text)
+  | bad_penalty(row: Int, cell: Text)
+  | unknown_crew(row: Int, name: Text)
+  | crew_twice(row: Int, heat: Int, name: Text)
+  | lane_twice(row: Int, heat: Int, lane: Int)
+
+pub fn RecordError.message(self) -> Text {
+  match self {
+    :missing_column(name) => "the column \"{name}\" is missing"
+    :unknown_column(name) => "the column \"{name}\" isn't heat, lane, crew or penalty"
+    :repeated_column(name) => "the column \"{name}\" is there twice"
+    :stray_cell(row, cell) => "row {row}: \"{cell}\" is in a column that has no name"
+    :bad_number(
+      row, column, cell,
+    ) => "row {row}: the {column} \"{cell}\" isn't a whole number from 1"
+      + if is_too_large(cell) { " to {Int.max_value()}" } else { "" }
+    :bad_penalty(row, cell) => "row {row}: the penalty \"{cell}\" {penalty_fault(cell)}"
+    :unknown_crew(row, name) => "row {row}: \"{name}\" isn't one of the crews"
+    :crew_twice(row, heat, name) => "row {row}: heat {heat} has the crew \"{name}\" twice"
+    :lane_twice(row, heat, lane) => "row {row}: heat {heat} has lane {lane} twice"
+  }
+}
+
+fn is_too_large(cell: Str) -> Bool {
+  cell.to_float() is some(number) and number >= F64(Int.max_value())
+}
+
+fn penalty_fault(cell: Str) -> Text {
+  limit = Seconds.units(u32.max_value()).text()
+  match cell.to_float() {
+    some(seconds) if seconds < 0.0 => "is negative"
+    some(seconds) if seconds > F64(u32.max_value()) / 1000.0 =>
+      "is over the limit of {limit} s on a lane's time"
+    some(seconds) if seconds.is_finite() => "has over three decimals"
+    else => "isn't a number of seconds"
+  }
+}
+
+// Reads a record that may have been corrected in a spreadsheet, and spells its names as in `crews`.
+pub fn parse(crews: [Text], text: Str) -> Record {
+  spellings = Map.of(crews, name => (name_key(name), name))
+  var reader = csv.reader(text, ',')
+  header = read_header(edit reader)
+  var rows = Record(), entered = Set<(Int, Text)>(), taken = Set<(Int, Int)>()
+  while reader.next() {
+    if reader.row.all(cell => is_blank(cell)) { continue }
+    at = reader.row_number
+    for column, cell in reader.row {
+      is_named = header.get(column) is some(name) and name != ""
+      if not is_named and not is_blank(cell) { fail RecordError.stray_cell(at, cell) }
+    }
+
+    heat = read_number(at, "heat", cell_in("heat", header, reader.row))
+    lane = read_number(at, "lane", cell_in("lane", header, reader.row))
+    penalty = read_penalty(at, cell_in("penalty", header, reader.row))
+    typed = cell_in("crew", header, reader.row)
+    key = name_key(typed)
+    if not entered.add((heat, key)) { fail RecordError.crew_twice(at, heat, typed) }
+    if not taken.add((heat, lane)) { fail RecordError.lane_twice(at, heat, lane) }
+    crew = spellings.get(key) else fail RecordError.unknown_crew(at, typed)
+    rows.push(Row { heat, lane, crew, penalty })
+  }
+
+  rows.sort_by(row => (row.heat, row.lane))
+  rows
+}
+
+// Returns the columns' names, with "" for a column that has none, since a spreadsheet may add some.
+fn read_header(edit reader: csv.Reader) -> List<Text> {
+  var header = List<Text>()
+  while header.all(name => name == "") and reader.next() {
+    header =
+      reader.row.map(cell => if is_blank(cell) { "" } else { unicode.trim(cell).lower_ascii() })
+  }
+
+  for at, name in header {
+    if name == "" { continue }
+    if not columns.has(name) { fail RecordError.unknown_column(name) }
+    if header[..at].has(name) { fail RecordError.repeated_column(name) }
+  }
+
+  for name in columns {
+    if not header.has(name) { fail RecordError.missing_column(name) }
+  }
+
+  header
+}
+
+// A row that ends early is blank from there on.
+fn cell_in(column: Str, header: [Text], cells: [Text]) -> Text {
+  at = header.find_where(name => name == column) else panic("the header has every column")
+  if at < cells.size { unicode.trim(cells[at]) } else { "" }
+}
+
+fn is_blank(cell: Str) -> Bool { name_key(cell) == name_key("") }
+
+fn read_number(row: Int, column: Str, cell: Str) -> Int {
+  if cell.to_int() is some(number) and number >= 1 { return number }
+  fail RecordError.bad_number(row, column, cell)
+}
+
+fn read_penalty(row: Int, cell: Str) -> Milliseconds {
+  seconds = Seconds.read(cell) else fail RecordError.bad_penalty(row, cell)
+  u32.of(seconds.units) else fail RecordError.bad_penalty(row, cell)
+}
 
 pub fn to_csv(rows: [Row]) -> Text {
   // The writer for people would put a mark before some names, and so change their spelling.

@@ -155,7 +155,7 @@ fn entrants(row: [Text], keys: [Text], heat: Int) -> List<Int> {
 }
 
 // Trims the names, and checks that they tell the crews apart.
-fn crew_names(names: [Text]) -> List<Text> {
+pub fn crew_names(names: [Text]) -> List<Text> {
   claim if succeeds { result.size == names.size and are_told_apart(result) }
   claim if succeeds { are_printed_apart(result) }
 
@@ -176,7 +176,7 @@ fn crew_names(names: [Text]) -> List<Text> {
 }
 
 // Names are compared as the report prints them, since that's all that a crew has to go by.
-fn name_key(name: Str) -> Text {
+pub fn name_key(name: Str) -> Text {
   claim result == as_read(printed(name))
 
   as_read(unicode.format_table([[name]], []))
