@@ -34,7 +34,11 @@ pub fn fair_draw(
     result == draw.narrow_rotation(plan)
   }
 
-  claim if plan.has_whole_cycles() { draw.spread_of(plan, penalties, result) == 0 }
+  claim if plan.has_whole_cycles() {
+    draw.spread_of(plan, penalties, result)
+      <= fairness.highest(plan.carried) - fairness.lowest(plan.carried)
+  }
+
   claim is_settled(plan, penalties, result)
 
   simple = draw.best_rotation(plan, penalties)
@@ -42,10 +46,11 @@ pub fn fair_draw(
   if to_beat == 0 { return simple }
 
   // Organizers publish their draws, so the search's stands unless another is strictly fairer.
-  found = search(plan, penalties, min(shuffle_limit, affordable_shuffles(plan)))
-  if plan.has_whole_cycles() and draw.spread(plan, penalties, found) > 0 {
-    proof draw.turns_leave_no_spread(plan, penalties)
-    return draw.taking_turns(plan)
+  var found = search(plan, penalties, min(shuffle_limit, affordable_shuffles(plan)))
+  if plan.has_whole_cycles()
+      and draw.spread(plan, penalties, found) > fairness.spread(plan.carried) {
+    proof draw.turns_add_no_spread(plan, penalties)
+    found = refined(plan, penalties, draw.taking_turns(plan))
   }
 
   if draw.spread(plan, penalties, found) <= to_beat { return found }
@@ -111,7 +116,7 @@ fn heat_by_heat(plan: Schedule, penalties: [Milliseconds]) -> Draw {
   proved require penalties.size == plan.lane_count
   claim draw.is_valid(plan, result)
 
-  var totals = List.filled(plan.crews.size, 0), lanes = Draw()
+  var totals = copy plan.carried, lanes = Draw()
   for crews in plan.heats {
     matched = matching.best_lanes(totals, crews, penalties)
     draw.add_heat(edit totals, crews, matched, penalties)

@@ -1,4 +1,5 @@
 import ./course { Course }
+import ./record { Record, Row }
 import ./river { River }
 
 fn all_race(crew_count: Size, lane_count: Int, heat_count: schedule.HeatCount) -> Schedule {
@@ -9,7 +10,7 @@ fn all_race(crew_count: Size, lane_count: Int, heat_count: schedule.HeatCount) -
 fn spread_of(plan: Schedule, penalties: [Milliseconds], lane_of: fn(Int, Int) -> Int) -> Int {
   var lowest = Int.max_value(), highest = 0
   for crew in 0..plan.crews.size {
-    var total = 0
+    var total = plan.rowed.filter(row => row.crew == plan.crews[crew]).sum(row => Int(row.penalty))
     for heat, crews in plan.heats {
       if crews.find(crew) is some(entry) { total += penalties[lane_of(heat, entry)] }
     }
@@ -37,12 +38,13 @@ fn check_rules(plan: Schedule, penalties: [Milliseconds]) {
 
   // If both rotations have no spread, the first of these is the draw.
   largest = plan.heats.map(crews => crews.size).max() else panic("there's a heat")
+  last_rowed = plan.rowed.map(row => row.heat).max() else 0
   for width in [penalties.size, largest] {
-    to_beat = spread_of(plan, penalties, (heat, entry) => (heat + entry) % width)
+    to_beat = spread_of(plan, penalties, (heat, entry) => (last_rowed + heat + entry) % width)
     expect spread_of(plan, penalties, (heat, entry) => lanes[heat][entry]) <= to_beat
     if to_beat == 0 {
       for heat, drawn in lanes {
-        for entry, lane in drawn { expect lane == (heat + entry) % width }
+        for entry, lane in drawn { expect lane == (last_rowed + heat + entry) % width }
       }
 
       return
@@ -154,6 +156,60 @@ test "a draw that the search has already evened out stands" {
   penalties: [Milliseconds] = [u32(700), 0, 2300, 160][..plan.lane_count]
   expect fair_draw(plan, penalties) == search(plan, penalties, max_shuffles)
   expect fair_draw(plan, penalties) != draw.taking_turns(plan)
+}
+
+// One heat, in which crew "0" lost the first of `losses`, and so on.
+fn one_rowed_heat(heat: Int, losses: [u32]) -> Record {
+  List.filled_by(losses.size, at => Row { heat, lane: at + 1, crew: "{at}", penalty: losses[at] })
+}
+
+test "the rules hold on top of what's carried, and no one new heat can be drawn better" (
+  costs: [u32; 4],
+  losses: [u32; 5],
+  last_rowed: Few,
+  picks: [[Few; 4]; 3],
+) {
+  // Crew "0" never races again, and crews "5" and "6" haven't rowed.
+  heats = picks[..].map(row => Set.of(row).map(crew => "{crew}"))
+  rowed = one_rowed_heat(last_rowed, losses)
+  names = Set.of(rowed.map(row => row.crew) + heats.flat_map(heat => heat)).keys()
+  plan = Schedule.parse(names, 4, heats.map(heat => heat.join(",")).join("\n"), rowed)
+  check_rules(plan, costs)
+
+  lanes = fair_draw(plan, costs, shuffle_limit: 3)
+  drawn = spread_of(plan, costs, (heat, entry) => lanes[heat][entry])
+  for redrawn, crews in plan.heats {
+    for other in arrangements(crews.size, 4) {
+      expect drawn <= spread_of(plan, costs, (heat, entry) => {
+        if heat == redrawn { other[entry] } else { lanes[heat][entry] }
+      })
+    }
+  }
+}
+
+test "whole cycles of new heats add nothing to the spread that the racing crews carry in" (
+  costs: [u32; 8],
+  losses: [u8; 7],
+  crew_count: Few,
+  last_rowed: Few,
+  seed: u64,
+) {
+  // The first crew isn't racing. The others are close, so that the search often does worse.
+  penalties = costs[..crew_count + each(0, 2)]
+  rowed = one_rowed_heat(last_rowed, losses[..=crew_count].map(loss => u32(loss)))
+  names = rowed.map(row => row.crew)
+  var rng = random.new(seed), order = copy names[1..], text = ""
+  for _ in 0..crew_count * each(1, 2) {
+    rng.shuffle(edit order)
+    text.add("{order.join(",")}\n")
+  }
+
+  plan = Schedule.parse(names, penalties.size, text, rowed)
+  check_rules(plan, penalties)
+  lanes = fair_draw(plan, penalties, shuffle_limit: 3)
+  carried = losses[1..=crew_count].sorted()
+  expect spread_of(plan, penalties, (heat, entry) => lanes[heat][entry])
+    <= carried[crew_count - 1] - carried[0]
 }
 
 data Regatta { plan: Schedule, penalties: List<Milliseconds> }

@@ -14,31 +14,34 @@ pub spec fn is_valid(plan: Schedule, draw: [List<Int>]) -> Bool {
   }
 }
 
-// Crews take the first `width` lanes in order, starting one lane further on in each heat.
-spec fn rotates_through(draw: [List<Int>], width: Int) -> Bool {
+// Crews take the first `width` lanes in order, starting one lane further on for each heat's number.
+spec fn rotates_through(draw: [List<Int>], last_rowed: Int, width: Int) -> Bool {
   every heat, lanes in draw {
-    every entry, lane in lanes { width > 0 and lane == (heat + entry) % width }
+    every entry, lane in lanes { width > 0 and lane == (last_rowed + heat + entry) % width }
   }
 }
 
 pub fn rotation(plan: Schedule, width: Int) -> Draw {
   proved require every crews in plan.heats { crews.size <= width <= plan.lane_count }
-  claim is_valid(plan, result) and rotates_through(result, width)
+  claim is_valid(plan, result) and rotates_through(result, plan.last_rowed, width)
 
   List.filled_by(plan.heats.size, heat => {
-    List.filled_by(plan.heats[heat].size, entry => (heat + entry) % width)
+    List.filled_by(
+      plan.heats[heat].size,
+      entry => Int((i128(plan.last_rowed) + heat + entry) % width),
+    )
   })
 }
 
 // The two simple rotations go through all the lanes, and through just as many as the heats need.
 pub fn full_rotation(plan: Schedule) -> Draw {
-  claim is_valid(plan, result) and rotates_through(result, plan.lane_count)
+  claim is_valid(plan, result) and rotates_through(result, plan.last_rowed, plan.lane_count)
 
   rotation(plan, plan.lane_count)
 }
 
 pub fn narrow_rotation(plan: Schedule) -> Draw {
-  claim is_valid(plan, result) and rotates_through(result, plan.largest_heat())
+  claim is_valid(plan, result) and rotates_through(result, plan.last_rowed, plan.largest_heat())
 
   rotation(plan, plan.largest_heat())
 }
@@ -70,13 +73,16 @@ pub fn taking_turns(plan: Schedule) -> Draw {
   })
 }
 
-// Returns each crew's total penalty, in milliseconds.
+// Returns each racing crew's total penalty, with what it carries, in milliseconds.
 pub fn totals(plan: Schedule, penalties: [Milliseconds], draw: Draw) -> List<Int> {
   claim result.size == plan.crews.size
-  claim every crew in 0..result.size { result[crew] == total_of(crew, plan.heats, draw, penalties) }
+  claim every crew in 0..result.size {
+    result[crew] == plan.carried[crew] + total_of(crew, plan.heats, draw, penalties)
+  }
+
   claim result == totals_of(plan, penalties, draw)
 
-  var sums = List.filled(plan.crews.size, 0)
+  var sums = copy plan.carried
   for heat, crews in plan.heats { add_heat(edit sums, crews, draw[heat], penalties) }
 
   sums
@@ -91,9 +97,9 @@ pub fn add_heat(edit sums: [Int], crews: [Int], lanes: [Int], penalties: [Millis
   for entry, racer in crews { sums[racer] += penalties[lanes[entry]] }
 }
 
-// Returns a row for each crew in each heat.
+// Returns a row for each crew in each heat, rowed or new.
 pub fn recorded(plan: Schedule, penalties: [Milliseconds], draw: Draw) -> Record {
-  var rows = Record()
+  var rows = copy plan.rowed
   for heat in 0..plan.heats.size {
     rows.append(recorded_heat(plan, penalties, heat, draw[heat]))
   }
@@ -106,7 +112,7 @@ fn recorded_heat(plan: Schedule, penalties: [Milliseconds], heat: Int, lanes: [I
   for entry, crew in plan.heats[heat] {
     lane = lanes[entry]
     rows.push(Row {
-      heat: heat + 1,
+      heat: plan.heat_number(heat),
       lane: lane + 1,
       crew: plan.crews[crew],
       penalty: penalties[lane],
@@ -134,9 +140,11 @@ pub spec fn spread_of(plan: Schedule, penalties: [u32], draw: [List<Int>]) -> In
 }
 
 pub spec fn totals_of(plan: Schedule, penalties: [u32], draw: [List<Int>]) -> [Int] {
-  range_list(0, plan.crews.size).map(crew => total_of(crew, plan.heats, draw, penalties))
+  range_list(0, plan.crews.size)
+    .map(crew => (plan.carried.get(crew) else 0) + total_of(crew, plan.heats, draw, penalties))
 }
 
+// What the new heats cost a crew.
 pub spec fn total_of(crew: Int, heats: [List<Int>], draw: [List<Int>], penalties: [u32]) -> Int {
   crews = heats.last() else return 0
   earlier = total_of(crew, heats[..heats.size - 1], draw, penalties)
@@ -152,11 +160,12 @@ pub spec fn penalty_of(crew: Int, crews: [Int], lanes: [Int], penalties: [u32]) 
   if racer == crew { others + (penalties.get(lane) else 0) } else { others }
 }
 
-// Every crew's total is that of a crew that starts in the first lane, since over whole cycles it
-// makes no difference where it starts.
-pub proof fn turns_leave_no_spread(plan: Schedule, penalties: [Milliseconds]) {
+// The new heats cost every crew what they cost one that starts in the first lane, since over whole
+// cycles it makes no difference where it starts.
+pub proof fn turns_add_no_spread(plan: Schedule, penalties: [Milliseconds]) {
   require plan.has_whole_cycles(), penalties.size == plan.lane_count
-  claim spread_of(plan, penalties, taking_turns(plan)) == 0
+  claim spread_of(plan, penalties, taking_turns(plan))
+    <= fairness.highest(plan.carried) - fairness.lowest(plan.carried)
 
   n = plan.crews.size
   lanes = taking_turns(plan)

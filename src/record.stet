@@ -126,6 +126,34 @@ fn read_penalty(row: Int, cell: Str) -> Milliseconds {
   u32.of(seconds.units) else fail RecordError.bad_penalty(row, cell)
 }
 
+// Returns the highest heat's number, or 0 if there's no heat.
+pub fn last_heat(rows: [Row]) -> Int {
+  claim result >= 0 and every row in rows { row.heat <= result }
+  claim result == 0 or any row in rows { row.heat == result }
+
+  var last = 0
+  for row in rows { last = max(last, row.heat) }
+  last
+}
+
+// Returns the sum of the penalties of each crew that has rowed.
+pub fn carried(rows: [Row]) -> Map<Text, Int> {
+  claim every name: Text { (result.get(name) else 0) == carried_by(name, rows) }
+  claim every name: Text { result.has(name) == has_rowed(name, rows) }
+
+  var sums = Map<Text, Int>()
+  for row in rows { sums.get_or_insert(row.crew, 0) += row.penalty }
+  sums
+}
+
+pub spec fn carried_by(name: Text, rows: [Row]) -> Int {
+  rows.sum(row => if row.crew == name { Int(row.penalty) } else { 0 })
+}
+
+pub spec fn has_rowed(name: Text, rows: [Row]) -> Bool {
+  any row in rows { row.crew == name }
+}
+
 pub fn to_csv(rows: [Row]) -> Text {
   // The writer for people would put a mark before some names, and so change their spelling.
   var writer = csv.Writer.for_programs(',', line_ending: :lf)

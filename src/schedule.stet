@@ -1,20 +1,27 @@
-// Who races in each heat.
+// Who races in each new heat, and what they carry from the heats that have been rowed.
 import csv
 import unicode
+import ./record { Record }
 
 pub type HeatCount = Int where it >= 1, "has to be at least 1"
 
-// A heat lists its crews by their positions in `crews`.
+// `entry_list` has every crew, and `crews` just those in a new heat, which the draw evens out. A
+// heat lists its crews by their positions in `crews`, and `carried` goes by those too.
 pub type Schedule {
+  pub readonly entry_list: List<Text>,
   pub readonly crews: List<Text>,
   pub readonly lane_count: Int,
   pub readonly heats: List<List<Int>>,
+  pub readonly rowed: Record,
+  pub readonly last_rowed: Int,
+  pub readonly carried: List<Int>,
 }
   claim every heat in @heats {
     heat.size <= @lane_count and are_distinct_below(heat, @crews.size)
   }
   claim are_told_apart(@crews)
-  claim are_printed_apart(@crews)
+  claim are_printed_apart(@entry_list)
+  claim @last_rowed >= 0 and @carried.size == @crews.size
 
 // No two crews have the same name, and none has the dash that stands for an empty lane.
 pub spec fn are_told_apart(names: [Text]) -> Bool {
@@ -42,16 +49,19 @@ pub spec fn are_distinct_below(numbers: [Int], limit: Int) -> Bool {
   }
 }
 
+// A `heat` counts from 0 and includes the rowed heats, whose numbers may be as large as any Int.
 pub type ScheduleError =
   | no_crews
   | blank_name
   | dash_name
   | same_name(Text)
   | too_few_lanes(crew_count: Int, lane_count: Int)
-  | unknown_crew(heat: Int, name: Text)
-  | entered_twice(heat: Int, name: Text)
-  | crowded_heat(heat: Int, crew_count: Int, lane_count: Int)
+  | unknown_crew(heat: i128, name: Text)
+  | entered_twice(heat: i128, name: Text)
+  | crowded_heat(heat: i128, crew_count: Int, lane_count: Int)
   | never_races(Text)
+  | no_heats
+  | out_of_numbers
 
 pub fn ScheduleError.message(self) -> Text {
   match self {
@@ -67,11 +77,18 @@ pub fn ScheduleError.message(self) -> Text {
     :crowded_heat(heat, crew_count, lane_count) =>
       "heat {heat + 1} has {crew_count} crews for {lane_count.with_noun("lane", "lanes")}"
     :never_races(name) => "\"{name}\" isn't in any heat"
+    :no_heats => "the schedule has no new heats"
+    :out_of_numbers => "a heat can't be numbered above {Int.max_value()}"
   }
 }
 
 // Every crew races in every heat.
-pub fn Schedule.all_race(names: [Text], lane_count: Int, heat_count: HeatCount) -> Schedule {
+pub fn Schedule.all_race(
+  names: [Text],
+  lane_count: Int,
+  heat_count: HeatCount,
+  rowed: Record = [],
+) -> Schedule {
   claim if succeeds { result.lane_count == lane_count }
   claim if succeeds {
     result.crews.size == names.size
@@ -82,34 +99,68 @@ pub fn Schedule.all_race(names: [Text], lane_count: Int, heat_count: HeatCount) 
   crews = crew_names(names)
   if crews.size > lane_count { fail ScheduleError.too_few_lanes(crews.size, lane_count) }
   everyone = List.filled_by(crews.size, crew => Int(crew))
-  Schedule { crews, lane_count, heats: List.filled(heat_count, everyone) }
+  after_rowed(crews, crews, lane_count, List.filled(heat_count, everyone), rowed)
 }
 
 // Reads CSV with a row of crews' names for each heat. Blank cells and blank rows are passed over,
 // since a spreadsheet pads its shorter rows.
-pub fn Schedule.parse(names: [Text], lane_count: Int, text: Str) -> Schedule {
+pub fn Schedule.parse(names: [Text], lane_count: Int, text: Str, rowed: Record = []) -> Schedule {
   claim if succeeds { result.lane_count == lane_count }
 
-  crews = crew_names(names)
-  keys = crews.map(name => name_key(name))
+  entry_list = crew_names(names)
+  keys = entry_list.map(name => name_key(name))
+  last_rowed = record.last_heat(rowed)
   var heats = List<List<Int>>()
   for row in csv.rows(text, ',') {
-    entered = entrants(row, keys, heats.size)
+    heat = i128(last_rowed) + heats.size
+    entered = entrants(row, keys, heat)
     if entered.size > lane_count {
-      fail ScheduleError.crowded_heat(heats.size, entered.size, lane_count)
+      fail ScheduleError.crowded_heat(heat, entered.size, lane_count)
     }
 
     if not entered.is_empty() { heats.push(entered) }
   }
 
-  // A crew that never raced would count as the luckiest, with no penalty at all.
   racing = Set.of(heats.flat_map(heat => heat))
-  for crew, name in crews {
-    if not racing.has(crew) { fail ScheduleError.never_races(name) }
+  carried = record.carried(rowed)
+  var crews = List<Text>(), positions = List<Int>()
+  for entrant, name in entry_list {
+    positions.push(crews.size)
+    if racing.has(entrant) {
+      crews.push(name)
+    } else if not carried.has(name) {
+      fail ScheduleError.never_races(name)
+    }
   }
 
-  Schedule { crews, lane_count, heats }
+  renumbered = heats.map(heat => heat.map(entrant => positions[entrant]))
+  after_rowed(entry_list, crews, lane_count, renumbered, rowed)
 }
+
+// Puts the new heats after those that have been rowed.
+fn after_rowed(
+  take entry_list: List<Text>,
+  take crews: List<Text>,
+  lane_count: Int,
+  take heats: List<List<Int>>,
+  rowed: Record,
+) -> Schedule {
+  proved require every heat in heats {
+    heat.size <= lane_count and are_distinct_below(heat, crews.size)
+  }
+
+  proved require are_told_apart(crews) and are_printed_apart(entry_list)
+
+  if heats.is_empty() { fail ScheduleError.no_heats }
+  last_rowed = record.last_heat(rowed)
+  if last_rowed > Int.max_value() - heats.size { fail ScheduleError.out_of_numbers }
+  sums = record.carried(rowed)
+  carried = crews.map(name => sums.get(name) else 0)
+  Schedule { entry_list, crews, lane_count, heats, rowed, last_rowed, carried }
+}
+
+// Returns the number that people see for a new heat.
+pub fn Schedule.heat_number(self, heat: Int) -> Int { @last_rowed + heat + 1 }
 
 // Returns the number of crews in the largest heat.
 pub fn Schedule.largest_heat(self) -> Int {
@@ -119,7 +170,7 @@ pub fn Schedule.largest_heat(self) -> Int {
   @heats.map(heat => heat.size).max() else 0
 }
 
-// Every crew races in every heat, and the number of heats is a multiple of the number of crews.
+// Every racing crew is in every new heat, and the number of those is a multiple of the crews'.
 pub fn Schedule.has_whole_cycles(self) -> Bool {
   claim result
     == (@crews.size > 0 and @heats.size % @crews.size == 0 and every heat in @heats {
@@ -138,7 +189,7 @@ pub fn Schedule.has_whole_cycles(self) -> Bool {
 }
 
 // Returns the crews that one row names. `keys` has the key of each crew's name.
-fn entrants(row: [Text], keys: [Text], heat: Int) -> List<Int> {
+fn entrants(row: [Text], keys: [Text], heat: i128) -> List<Int> {
   claim if succeeds { are_distinct_below(result, keys.size) }
 
   var entered = List<Int>()

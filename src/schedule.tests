@@ -66,3 +66,27 @@ test "crews are accepted just when a reader can tell them apart, and from an emp
     expect Schedule.all_race(names, 2, 1) fails _
   }
 }
+
+fn after(rows: Str, text: Str) -> Schedule {
+  names: List<Text> = ["Avon", "Cam", "Dee", "Exe"]
+  Schedule.parse(names, 3, text, record.parse(names, "heat,lane,crew,penalty\n{rows}"))
+}
+
+const rowed_rows = "2,1,Avon,0\n2,9,Cam,1.5\n5,1,Cam,0.25\n5,2,Exe,30"
+
+test "the racing crews carry their recorded penalties, and the others are left out" {
+  plan = after(rowed_rows, "Dee,Cam\nCam")
+  expect plan.crews == ["Cam", "Dee"] and plan.carried == [1750, 0]
+  expect plan.heats == [[1, 0], [0]] and plan.heat_number(0) == 6
+}
+
+expect after(rowed_rows, "Avon,Cam") fails ScheduleError.never_races("Dee")
+expect after(rowed_rows, "Dee\nFal") fails ScheduleError.unknown_crew(6, "Fal")
+expect after("{rowed_rows}\n5,3,Dee,0", ",,\n") fails ScheduleError.no_heats
+
+test "the heats' numbers can run out, but don't overflow" {
+  rows = "{rowed_rows}\n{Int.max_value() - 1},1,Dee,0"
+  expect after(rows, "Dee").heat_number(0) == Int.max_value()
+  expect after(rows, "Dee\nDee") fails ScheduleError.out_of_numbers
+  expect after(rows, "Dee\nDee\nDee\nFal") fails ScheduleError.unknown_crew(_, "Fal")
+}

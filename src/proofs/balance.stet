@@ -13,7 +13,8 @@ proof fn redrawn(
   require 0 <= heat < plan.heats.size, lanes.size == plan.heats.size, others.size == plan.crews.size
   require every crew in 0..others.size {
     others[crew]
-      == draw.total_of(crew, plan.heats, lanes, penalties)
+      == plan.carried[crew]
+        + draw.total_of(crew, plan.heats, lanes, penalties)
         - draw.penalty_of(crew, plan.heats[heat], lanes[heat], penalties)
   }
 
