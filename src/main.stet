@@ -5,7 +5,7 @@ import io
 import system
 import ./course { Course }
 import ./draw
-import ./record
+import ./record { Record }
 import ./regatta { Current }
 import ./river { River }
 import ./schedule { Schedule }
@@ -16,11 +16,12 @@ data Options {
   length: course.Meters,       // the length of the course
   lanes: course.LaneCount,     // the number of lanes
   crews: Text,                 // the crews' names, with commas between them
-  heats: schedule.HeatCount?,  // the number of heats, which every crew races in
+  heats: schedule.HeatCount?,  // the number of new heats, which every crew races in
   schedule: cli.File?,         // or a CSV with a row of crews for each heat
   readings: cli.File?,         // a CSV of measured currents: lane,distance,along,across
   seed: u64?,                  // or make up a plausible current from this number
   speed: course.Speed = 5.0,   // a boat's speed in still water, in m/s
+  rowed: cli.File?,            // a record of the heats already rowed, whose penalties are carried
   save: cli.File?,             // also write a record of the draw to this new CSV file
 }
   where (heats is none) != (schedule is none), "give either --heats or --schedule",
@@ -57,6 +58,7 @@ fn run(options: Options) -> Output {
                 boat_speed: options.speed,
               },
               current,
+              options.rowed is not none,
             )
             result.report == outcome.report
               and if options.save is none {
@@ -73,7 +75,12 @@ fn run(options: Options) -> Output {
   plan = read_schedule(options)
   current = read_current(options.readings, options.seed)
   venue = Course { length: options.length, lane_count: options.lanes, boat_speed: options.speed }
-  outcome = regatta.draw_lanes(plan, venue, current) catch e {
+  outcome = regatta.draw_lanes(
+    plan,
+    venue,
+    current,
+    shows_carried: options.rowed is not none,
+  ) catch e {
     fail Refusal { message: e.message() }
   }
 
@@ -90,19 +97,33 @@ fn read_schedule(options: Options) -> Schedule {
   }
 
   names = options.crews.split(',').map(name => Text(name))
+  rowed = if options.rowed is some(source) { read_record(source, names) } else { Record() }
   file = options.schedule else {
     heats = options.heats else panic("the options have heats or a schedule")
-    return Schedule.all_race(names, options.lanes, heats) catch e {
+    return Schedule.all_race(names, options.lanes, heats, rowed) catch e {
       fail Refusal { message: e.message() }
     }
   }
 
   text = read_text(file)
-  Schedule.parse(names, options.lanes, text) catch e {
+  Schedule.parse(names, options.lanes, text, rowed) catch e {
     match e {
       schedule.ScheduleError(problem) => fail Refusal { message: problem.message() }
       csv.ParseError(problem) => fail Refusal { message: "{file}: {problem}" }
     }
+  }
+}
+
+fn read_record(file: cli.File, names: [Text]) -> Record {
+  crews = schedule.crew_names(names) catch e { fail Refusal { message: e.message() } }
+  text = read_text(file)
+  record.parse(crews, text) catch e {
+    reason = match e {
+      record.RecordError(problem) => problem.message()
+      csv.ParseError(problem) => "{problem}"
+    }
+
+    fail Refusal { message: "{file}: {reason}" }
   }
 }
 

@@ -27,7 +27,12 @@ fn Current.reading_distances(self, lane: Int) -> List<F64> {
 // The report, and the draw that it shows.
 pub data Outcome { report: Text, penalties: List<Milliseconds>, lanes: Draw }
 
-pub fn draw_lanes(plan: Schedule, venue: Course, current: Current) -> Outcome {
+pub fn draw_lanes(
+  plan: Schedule,
+  venue: Course,
+  current: Current,
+  shows_carried: Bool = false,
+) -> Outcome {
   proved require plan.lane_count == venue.lane_count
 
   // There's no report unless every lane can be rowed.
@@ -48,7 +53,8 @@ pub fn draw_lanes(plan: Schedule, venue: Course, current: Current) -> Outcome {
     penalties = course.penalties(times)
     result.penalties == penalties
       and result.lanes == balance.fair_draw(plan, penalties)
-      and result.report == report.render(plan, times, penalties, balance.fair_draw(plan, penalties))
+      and result.report
+        == report.render(plan, times, penalties, balance.fair_draw(plan, penalties), shows_carried)
   }
 
   // It begins with a table of the lanes that's worked out without the crews or the heats.
@@ -63,7 +69,7 @@ pub fn draw_lanes(plan: Schedule, venue: Course, current: Current) -> Outcome {
 
   penalties = course.penalties(times)
   lanes = balance.fair_draw(plan, penalties)
-  Outcome { report: report.render(plan, times, penalties, lanes), penalties, lanes }
+  Outcome { report: report.render(plan, times, penalties, lanes, shows_carried), penalties, lanes }
 }
 
 fn lane_times(venue: Course, current: Current) -> List<Milliseconds> {

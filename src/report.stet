@@ -3,6 +3,7 @@ import unicode
 import ./course { Milliseconds }
 import ./draw { Draw }
 import ./fairness
+import ./record
 import ./schedule { Schedule }
 
 type Seconds = Decimal(3)
@@ -15,6 +16,7 @@ pub fn render(
   times: [Milliseconds],
   penalties: [Milliseconds],
   lanes: Draw,
+  shows_carried: Bool = false,
 ) -> Text {
   proved require draw.is_valid(plan, lanes)
   proved require draw.spread_of(plan, penalties, lanes)
@@ -24,7 +26,7 @@ pub fn render(
       + "\n"
       + unicode.format_table(heat_rows(plan, lanes), [:right])
       + "\n"
-      + unicode.format_table(crew_rows(plan, penalties, lanes), [:left, :right])
+      + crew_table(plan, penalties, lanes, shows_carried)
       + "\nSpread: "
       + in_seconds(draw.spread_of(plan, penalties, lanes))
       + " s (a simple rotation gives "
@@ -41,7 +43,7 @@ pub fn render(
   sections = [
     lane_table(times, penalties),
     unicode.format_table(heat_rows(plan, lanes), [:right]),
-    unicode.format_table(crew_rows(plan, penalties, lanes), [:left, :right]),
+    crew_table(plan, penalties, lanes, shows_carried),
     "Spread: {seconds(spread)} s (a simple rotation gives {seconds(rotation_spread)} s)\n",
   ]
   sections.join("\n")
@@ -99,7 +101,7 @@ fn heat_row(plan: Schedule, heat: Int, lanes: [Int]) -> List<Text> {
 
   var cells: List<Text> = List.filled(plan.lane_count, "-")
   for entry, crew in plan.heats[heat] { cells[lanes[entry]] = plan.crews[crew] }
-  cells.insert(0, "{heat + 1}")
+  cells.insert(0, "{plan.heat_number(heat)}")
   cells
 }
 
@@ -108,46 +110,111 @@ spec fn shows_heat(row: [Text], plan: Schedule, heat: Int, lanes: [Int]) -> Bool
   plan.heats.get(heat) is some(crews)
     and lanes.size == crews.size
     and row.size == plan.lane_count + 1
-    and row[0] == signed_decimal(heat + 1)
+    and row[0] == signed_decimal(plan.last_rowed + heat + 1)
     and (every entry, lane in lanes {
       0 <= lane < plan.lane_count and row[lane + 1] == plan.crews[crews[entry]]
     })
     and every lane in 0..plan.lane_count { lanes.has(lane) or row[lane + 1] == "-" }
 }
 
-fn crew_rows(plan: Schedule, penalties: [Milliseconds], lanes: Draw) -> Rows {
-  claim result.size == plan.crews.size + 1 and result[0] == ["Crew", "Total penalty (s)"]
-  claim every crew, name in plan.crews {
+fn crew_table(plan: Schedule, penalties: [Milliseconds], lanes: Draw, shows_carried: Bool) -> Text {
+  claim result
+    == if shows_carried {
+      unicode.format_table(crew_rows(plan, penalties, lanes, true), [:left, :right, :right])
+    } else {
+      unicode.format_table(crew_rows(plan, penalties, lanes, false), [:left, :right])
+    }
+
+  rows = crew_rows(plan, penalties, lanes, shows_carried)
+  if shows_carried { return unicode.format_table(rows, [:left, :right, :right]) }
+  unicode.format_table(rows, [:left, :right])
+}
+
+fn crew_rows(plan: Schedule, penalties: [Milliseconds], lanes: Draw, shows_carried: Bool) -> Rows {
+  claim result.size == plan.entry_list.size + 1
+  claim if shows_carried {
+    result[0] == ["Crew", "Carried (s)", "Total penalty (s)"]
+  } else {
+    result[0] == ["Crew", "Total penalty (s)"]
+  }
+
+  claim every at, name in plan.entry_list {
     shows_crew(
-      result[crew + 1],
+      result[at + 1],
       name,
-      draw.totals_of(plan, penalties, lanes)[crew],
+      record.carried_by(name, plan.rowed),
+      plan.crews.find(name),
       draw.totals_of(plan, penalties, lanes),
+      shows_carried,
     )
   }
 
+  var header: List<Text> = ["Crew", "Total penalty (s)"]
+  if shows_carried { header.insert(1, "Carried (s)") }
+
   totals = draw.totals(plan, penalties, lanes)
-  lowest = totals.min()
-  highest = totals.max()
-  var rows: Rows = [["Crew", "Total penalty (s)"]]
-  for crew, total in totals {
-    var cells: List<Text> = [plan.crews[crew], seconds(total)]
-    if lowest != highest and total == lowest { cells.push("luckiest") }
-    if lowest != highest and total == highest { cells.push("unluckiest") }
-    rows.push(cells)
+  carried = record.carried(plan.rowed)
+  var rows: Rows = [header]
+  for name in plan.entry_list {
+    rows.push(
+      crew_row(name, carried.get(name) else 0, plan.crews.find(name), totals, shows_carried)
+    )
   }
 
   rows
 }
 
-// A crew's name and total are followed by a word if it's at one end of the spread and not both.
-spec fn shows_crew(row: [Text], name: Text, total: Int, totals: [Int]) -> Bool {
+// `racer` is the crew's position among the racing crews' `totals`, if it's in a new heat.
+fn crew_row(
+  name: Text,
+  carried: Int,
+  racer: Int?,
+  totals: [Int],
+  shows_carried: Bool,
+) -> List<Text> {
+  claim shows_crew(result, name, carried, racer, totals, shows_carried)
+
+  var cells: List<Text> = [name]
+  if shows_carried { cells.push(seconds(carried)) }
+  crew = racer else {
+    cells.push(seconds(carried))
+    cells.push("not racing")
+    return cells
+  }
+
+  total = totals[crew]
+  lowest = totals.min()
+  highest = totals.max()
+  cells.push(seconds(total))
+  if lowest != highest and total == lowest { cells.push("luckiest") }
+  if lowest != highest and total == highest { cells.push("unluckiest") }
+  cells
+}
+
+// A crew's name, what it carries if that's shown, and its total are followed by a mark if it isn't
+// racing, or if it's at one end of the spread and not both.
+spec fn shows_crew(
+  row: [Text],
+  name: Text,
+  carried: Int,
+  racer: Int?,
+  totals: [Int],
+  shows_carried: Bool,
+) -> Bool {
+  at = if shows_carried { 2 } else { 1 }
+  if row.size <= at or row[0] != name { return false }
+  if shows_carried and row[1] != in_seconds(carried) { return false }
+  crew = racer
+    else return row.size == at + 2
+      and row[at] == in_seconds(carried)
+      and row[at + 1] == "not racing"
+
+  total = totals.get(crew) else return false
   is_lowest = total == fairness.lowest(totals)
   is_highest = total == fairness.highest(totals)
-  row.size == (if is_lowest == is_highest { 2 } else { 3 })
-    and row[0] == name
-    and row[1] == in_seconds(total)
-    and (row.size == 2 or row[2] == if is_lowest { "luckiest" } else { "unluckiest" })
+  row.size == (if is_lowest == is_highest { at + 1 } else { at + 2 })
+    and row[at] == in_seconds(total)
+    and (row.size == at + 1 or row[at + 1] == if is_lowest { "luckiest" } else { "unluckiest" })
 }
 
 fn seconds(milliseconds: Int) -> Text {
