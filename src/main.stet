@@ -11,6 +11,8 @@ import ./river { River }
 import ./schedule { Schedule }
 import ./survey { Survey }
 
+type LastHeat = Int where it >= 0, "has to be 0 or more"
+
 // Draws lanes for a regatta, so that an uneven current costs each crew about the same.
 data Options {
   length: course.Meters,       // the length of the course
@@ -22,10 +24,12 @@ data Options {
   seed: u64?,                  // or make up a plausible current from this number
   speed: course.Speed = 5.0,   // a boat's speed in still water, in m/s
   rowed: cli.File?,            // a record of the heats already rowed, whose penalties are carried
+  through: LastHeat?,          // only the record's heats up to this one were rowed
   save: cli.File?,             // also write a record of the draw to this new CSV file
 }
   where (heats is none) != (schedule is none), "give either --heats or --schedule",
-    (readings is none) != (seed is none), "give either --readings or --seed"
+    (readings is none) != (seed is none), "give either --readings or --seed",
+    through is none or rowed is not none, "--through needs --rowed"
 
 Options is cli.Cli {
   length as "--length METERS", crews as "--crews NAMES", speed as "--speed SPEED"
@@ -97,7 +101,12 @@ fn read_schedule(options: Options) -> Schedule {
   }
 
   names = options.crews.split(',').map(name => Text(name))
-  rowed = if options.rowed is some(source) { read_record(source, names) } else { Record() }
+  rowed = if options.rowed is some(source) {
+    read_record(source, names, options.through)
+  } else {
+    Record()
+  }
+
   file = options.schedule else {
     heats = options.heats else panic("the options have heats or a schedule")
     return Schedule.all_race(names, options.lanes, heats, rowed) catch e {
@@ -114,10 +123,10 @@ fn read_schedule(options: Options) -> Schedule {
   }
 }
 
-fn read_record(file: cli.File, names: [Text]) -> Record {
+fn read_record(file: cli.File, names: [Text], through: LastHeat?) -> Record {
   crews = schedule.crew_names(names) catch e { fail Refusal { message: e.message() } }
   text = read_text(file)
-  record.parse(crews, text) catch e {
+  record.parse(crews, text, through) catch e {
     reason = match e {
       record.RecordError(problem) => problem.message()
       csv.ParseError(problem) => "{problem}"

@@ -756,3 +756,83 @@ test "a header alone carries nothing, and the draw is as it is without a record"
     expect table_in(resumed, 2) == table_in(fresh, 2).map(row => [row[0], "0.000"] + row[1..])
   })
 }
+
+test "--through drops the later heats from the totals, the numbering and the new record"
+    with scenarios {
+  with_tool(() => {
+    write_file("river.csv", "lane,distance,along\n1,0,0.3\n2,0,0.2\n3,0,0.25\n4,0,0.1\n")
+    drawn = """
+      heat,lane,crew,penalty
+      1,1,Avon,0.000
+      1,2,Cam,7.257
+      1,3,Dee,3.594
+      2,1,Dee,0.000
+      2,2,Avon,7.257
+      2,3,Cam,3.594
+      3,1,Cam,0.000
+      3,2,Dee,7.257
+      3,3,Avon,3.594
+      4,1,Wye,0.000
+      4,2,Avon,7.257
+
+      """
+    write_file("draw.csv", drawn)
+    expected = """
+      Lane  Time (s)  Penalty (s)
+         1   377.358        0.000
+         2   384.615        7.257
+         3   380.952        3.594
+         4   392.157       14.799
+
+      Heat  Lane 1  Lane 2  Lane 3  Lane 4
+         2  Dee     Avon    Cam     -
+         3  Cam     Dee     Avon    -
+
+      Crew  Carried (s)  Total penalty (s)
+      Avon        0.000             10.851
+      Cam         7.257             10.851
+      Dee         3.594             10.851
+
+      Spread: 0.000 s (a simple rotation gives 0.000 s)
+
+      """
+    regatta = "--length 2000 --lanes 4 --crews Avon,Cam,Dee --heats 2 --readings river.csv"
+    expect run_command("{regatta} --rowed draw.csv --through 1 --save next.csv")
+      == CommandResult { stdout: expected }
+    expect read_file("next.csv") == """
+      heat,lane,crew,penalty
+      1,1,Avon,0.000
+      1,2,Cam,7.257
+      1,3,Dee,3.594
+      2,1,Dee,0.000
+      2,2,Avon,7.257
+      2,3,Cam,3.594
+      3,1,Cam,0.000
+      3,2,Dee,7.257
+      3,3,Avon,3.594
+
+      """
+  })
+}
+
+test "--through is refused without --rowed, or below 0" with scenarios {
+  with_tool(() => {
+    write_file("rowed.csv", "heat,lane,crew,penalty\n")
+    expect run_command("{one_more_heat} --through 0")
+      == refused("--through needs --rowed (see --help)")
+    expect run_command("{one_more_heat} --rowed rowed.csv --through 0").exit_code == 0
+
+    outcome = run_command("{one_more_heat} --rowed rowed.csv --through -1")
+    expect outcome.exit_code == 2 and outcome.stderr.contains("has to be 0 or more")
+  })
+}
+
+test "a crew that's only in dropped heats has to be in a new one" with scenarios {
+  with_tool(() => {
+    write_file("rowed.csv", "heat,lane,crew,penalty\n1,1,A,0\n2,1,B,0\n")
+    write_file("heats.csv", "C\n")
+    command = "{three_crews} --seed 1 --schedule heats.csv --rowed rowed.csv"
+    expect run_command("{command} --through 2").exit_code == 0
+    expect run_command("{command} --through 1") == refused(`"B" isn't in any heat`)
+  })
+}

@@ -59,7 +59,16 @@ fn penalty_fault(cell: Str) -> Text {
 }
 
 // Reads a record that may have been corrected in a spreadsheet, and spells its names as in `crews`.
-pub fn parse(crews: [Text], text: Str) -> Record {
+// Heats after `through` are dropped, and may have any crews.
+pub fn parse(crews: [Text], text: Str, through: Int? = none) -> Record {
+  claim if succeeds {
+    every row in result { crews.has(row.crew) and row.heat >= 1 and row.lane >= 1 }
+  }
+
+  claim if succeeds and through is some(last) {
+    every row in result { row.heat <= last }
+  }
+
   spellings = Map.of(crews, name => (name_key(name), name))
   var reader = csv.reader(text, ',')
   header = read_header(edit reader)
@@ -79,6 +88,7 @@ pub fn parse(crews: [Text], text: Str) -> Record {
     key = name_key(typed)
     if not entered.add((heat, key)) { fail RecordError.crew_twice(at, heat, typed) }
     if not taken.add((heat, lane)) { fail RecordError.lane_twice(at, heat, lane) }
+    if through is some(last) and heat > last { continue }
     crew = spellings.get(key) else fail RecordError.unknown_crew(at, typed)
     rows.push(Row { heat, lane, crew, penalty })
   }

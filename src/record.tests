@@ -83,3 +83,16 @@ test "what's saved is read back exactly, whatever the names" (
 test "any text is read or refused, without a panic" (cells: List<List<Text>>) {
   _ = with_header(cells.map(row => row.join(",")).join("\n")) catch _ { return }
 }
+
+test "heats after the last rowed one are dropped, whoever is in them" {
+  text = "heat,lane,crew,penalty\n6,1,Wye,0\n2,1,Cam,1\n5,1,Cam,2\n6,2,Avon,3"
+  expect parse(crews, text, through: each(0, 1)) == []
+  expect parse(crews, text, through: each(2, 4)).map(row => row.heat) == [2]
+  expect parse(crews, text, through: 5).map(row => row.heat) == [2, 5]
+  expect parse(crews, text, through: 6) fails RecordError.unknown_crew(2, "Wye")
+}
+
+test "a dropped heat still has to be well formed" {
+  row = each("2,1,Avon,0", "2,2,wye,0", "2,0,Avon,0", "2,2,Avon,-1")
+  expect parse(crews, "heat,lane,crew,penalty\n2,1,Wye,0\n{row}", through: 1) fails RecordError(_)
+}
