@@ -121,20 +121,63 @@ pub fn Schedule.parse(names: [Text], lane_count: Int, text: Str, rowed: Record =
     if not entered.is_empty() { heats.push(entered) }
   }
 
-  racing = Set.of(heats.flat_map(heat => heat))
   carried = record.carried(rowed)
-  var crews = List<Text>(), positions = List<Int>()
+  racing = Set.of(heats.flat_map(heat => heat))
   for entrant, name in entry_list {
+    if not racing.has(entrant) and not carried.has(name) { fail ScheduleError.never_races(name) }
+  }
+
+  (crews, renumbered) = racing_only(entry_list, heats)
+  after_rowed(entry_list, crews, lane_count, renumbered, rowed)
+}
+
+// Returns the crews that are in a heat, and the same heats with their positions among those crews.
+fn racing_only(entry_list: [Text], heats: [List<Int>]) -> (List<Text>, List<List<Int>>) {
+  proved require are_told_apart(entry_list)
+  proved require every heat in heats { are_distinct_below(heat, entry_list.size) }
+  claim are_told_apart(result.0) and result.1.size == heats.size
+  claim every at, heat in result.1 {
+    heat.size == heats[at].size
+      and are_distinct_below(heat, result.0.size)
+      and every entry, crew in heat { result.0[crew] == entry_list[heats[at][entry]] }
+  }
+
+  claim every name in result.0 { entry_list.has(name) }
+  claim all_race_in(result.1, result.0.size)
+
+  racing = Set.of(heats.flat_map(heat => heat))
+  var crews = List<Text>(), positions = List<Int>()
+  spec var entrants_of = List<Int>()
+  for entrant, name in entry_list {
+    invariant positions.size == entrant and entrants_of.size == crews.size
+    invariant every crew, done in entrants_of {
+      0 <= done < entrant
+        and racing.has(done)
+        and positions[done] == crew
+        and crews[crew] == entry_list[done]
+    }
+
+    invariant every done in 0..entrant {
+      if racing.has(done) {
+        0 <= positions[done] < crews.size and entrants_of[positions[done]] == done
+      }
+    }
+
     positions.push(crews.size)
     if racing.has(entrant) {
       crews.push(name)
-    } else if not carried.has(name) {
-      fail ScheduleError.never_races(name)
+      spec entrants_of = entrants_of + [entrant]
     }
   }
 
-  renumbered = heats.map(heat => heat.map(entrant => positions[entrant]))
-  after_rowed(entry_list, crews, lane_count, renumbered, rowed)
+  (crews, heats.map(heat => heat.map(entrant => positions[entrant])))
+}
+
+// Each of the crews is in at least one heat.
+spec fn all_race_in(heats: [List<Int>], crew_count: Int) -> Bool {
+  every crew in 0..crew_count {
+    any heat in heats { heat.has(crew) }
+  }
 }
 
 // Puts the new heats after those that have been rowed.
