@@ -94,7 +94,17 @@ fn run(options: Options) -> Output {
 }
 
 fn read_schedule(options: Options) -> Schedule {
-  claim if succeeds { result.lane_count == options.lanes }
+  claim if succeeds {
+    result.lane_count == options.lanes and schedule.counts_just_racers(result)
+  }
+
+  claim if succeeds and options.rowed is none { result.rowed.is_empty() }
+  claim if succeeds and options.rowed is some(file) {
+    any read_record(source, _, through) returned rows {
+      identical(source, file) and through == options.through and result.rowed == rows
+    }
+  }
+
   claim if succeeds and options.schedule is none {
     options.heats == result.heats.size
       and every heat in result.heats { heat == range_list(0, result.crews.size) }
@@ -172,6 +182,17 @@ fn read_text(file: cli.File) -> Text {
 // Takes the name with an empty file first. After that the file is this run's own, so it's safe to
 // remove if the save fails, which it can do even once the record is in place.
 fn save_record(path: Path, text: Str) {
+  claim never uses files except [files.read, io.create_new, io.save, io.remove]
+  claim before io.save(saved, _, _) { io.create_new(path: saved) returned _ }
+  claim before io.remove(removed, _) { io.create_new(path: removed) returned _ }
+  claim if succeeds {
+    any io.save(saved, contents, _) returned _ { saved == path and contents == text.bytes }
+  }
+
+  claim if fails {
+    after io.create_new(created, _) returned _ { io.remove(path: created) called }
+  }
+
   // A folder's name that ends in a slash would otherwise fail for another reason.
   if io.exists(path) { fail io.error(path, :exists) }
   _ = io.create_new(path, replacing: none)
@@ -187,6 +208,17 @@ fn main() -> u8 {
   claim before io.with_stdout(_) { run returned _ }
   claim if run returned _ and result == 0 {
     any run(_) returned output { io.printed() == output.report.bytes }
+  }
+
+  // Only a run that isn't refused writes anything, and then it's that run's record, before the
+  // report.
+  claim never uses files except [files.read, save_record]
+  claim before save_record(_, text) {
+    any run(_) returned output { output.record == text }
+  }
+
+  claim before io.with_stdout(_) {
+    any run(options) returned _ { options.save is none or save_record returned _ }
   }
 
   // Only a report or the help ends with 0, so a script can't take a refusal for a draw.

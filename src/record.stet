@@ -138,12 +138,15 @@ fn read_penalty(row: Int, cell: Str) -> Milliseconds {
 
 // Returns the highest heat's number, or 0 if there's no heat.
 pub fn last_heat(rows: [Row]) -> Int {
-  claim result >= 0 and every row in rows { row.heat <= result }
-  claim result == 0 or any row in rows { row.heat == result }
+  claim result >= 0 and is_last_heat(result, rows)
 
   var last = 0
   for row in rows { last = max(last, row.heat) }
   last
+}
+
+pub spec fn is_last_heat(last: Int, rows: [Row]) -> Bool {
+  (every row in rows { row.heat <= last }) and (last == 0 or any row in rows { row.heat == last })
 }
 
 // Returns the sum of the penalties of each crew that has rowed.

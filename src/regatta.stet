@@ -57,6 +57,10 @@ pub fn draw_lanes(
         == report.render(plan, times, penalties, balance.fair_draw(plan, penalties), shows_carried)
   }
 
+  claim if succeeds {
+    draw.is_valid(plan, result.lanes) and result.penalties.size == plan.lane_count
+  }
+
   // It begins with a table of the lanes that's worked out without the crews or the heats.
   claim if succeeds { result.report.starts_with(lane_table(venue, current)) }
 

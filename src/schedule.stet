@@ -22,6 +22,8 @@ pub type Schedule {
   claim are_told_apart(@crews)
   claim are_printed_apart(@entry_list)
   claim @last_rowed >= 0 and @carried.size == @crews.size
+  claim every crew, name in @crews { @carried[crew] == record.carried_by(name, @rowed) }
+  claim record.is_last_heat(@last_rowed, @rowed)
 
 // No two crews have the same name, and none has the dash that stands for an empty lane.
 pub spec fn are_told_apart(names: [Text]) -> Bool {
@@ -89,7 +91,8 @@ pub fn Schedule.all_race(
   heat_count: HeatCount,
   rowed: Record = [],
 ) -> Schedule {
-  claim if succeeds { result.lane_count == lane_count }
+  claim if succeeds { result.lane_count == lane_count and result.rowed == rowed }
+  claim if succeeds { counts_just_racers(result) }
   claim if succeeds {
     result.crews.size == names.size
       and result.heats.size == heat_count
@@ -105,7 +108,8 @@ pub fn Schedule.all_race(
 // Reads CSV with a row of crews' names for each heat. Blank cells and blank rows are passed over,
 // since a spreadsheet pads its shorter rows.
 pub fn Schedule.parse(names: [Text], lane_count: Int, text: Str, rowed: Record = []) -> Schedule {
-  claim if succeeds { result.lane_count == lane_count }
+  claim if succeeds { result.lane_count == lane_count and result.rowed == rowed }
+  claim if succeeds { counts_just_racers(result) }
 
   entry_list = crew_names(names)
   keys = entry_list.map(name => name_key(name))
@@ -171,6 +175,12 @@ fn racing_only(entry_list: [Text], heats: [List<Int>]) -> (List<Text>, List<List
   }
 
   (crews, heats.map(heat => heat.map(entrant => positions[entrant])))
+}
+
+// A crew only counts toward the spread if it's in a new heat, and it's in the report either way.
+pub spec fn counts_just_racers(plan: Schedule) -> Bool {
+  all_race_in(plan.heats, plan.crews.size)
+    and every name in plan.crews { plan.entry_list.has(name) }
 }
 
 // Each of the crews is in at least one heat.
