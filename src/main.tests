@@ -97,11 +97,16 @@ fn milliseconds_in(seconds: Str) -> Int {
 }
 
 // Works out the spread from the spec's words. `lane_of` takes a heat and a position in that heat.
-fn spread_in(heats: [List<Text>], penalties: [Int], lane_of: fn(Int, Int) -> Int) -> Int {
+fn spread_in(
+  heats: [List<Text>],
+  penalties: [Int],
+  lane_of: fn(Int, Int) -> Int,
+  carried: Map<Text, Int> = Map(),
+) -> Int {
   var totals = Map<Text, Int>()
   for heat, crews in heats {
     for entry, crew in crews {
-      totals.get_or_insert(crew, 0) += penalties[lane_of(heat, entry)]
+      totals.get_or_insert(crew, carried.get(crew) else 0) += penalties[lane_of(heat, entry)]
     }
   }
 
@@ -835,4 +840,95 @@ test "a crew that's only in dropped heats has to be in a new one" with scenarios
     expect run_command("{command} --through 2").exit_code == 0
     expect run_command("{command} --through 1") == refused(`"B" isn't in any heat`)
   })
+}
+
+// Returns a record's lines for the heats in a report.
+fn record_lines(output: Str) -> Text {
+  lanes = table_in(output, 0)
+  var lines = ""
+  for row in table_in(output, 1) {
+    for lane, crew in row[1..] {
+      if crew != "-" { lines.add("{row[0]},{lane + 1},{crew},{lanes[lane][2]}\n") }
+    }
+  }
+
+  lines
+}
+
+test "over any rounds, the record keeps each report's heats, and each crew carries its last total" (
+  rounds: [([[Few; 4]; 2], Few, u64); 3],
+) with scenarios {
+  with_tool(() => {
+    var totals = Map<Text, Int>(), saved = "heat,lane,crew,penalty\n", last_heat = 0
+    write_file("round0.csv", saved)
+    for round, (picks, lane_count, seed) in rounds {
+      heats =
+        picks[..].map(row => Set.of(row).keys().first_items(lane_count).map(crew => "c{crew}"))
+      racing = Set.of(heats.flat_map(heat => heat))
+
+      // The entry list grows, and changes its order.
+      names = Set.of(racing.keys() + totals.keys()).keys().reversed()
+      write_file("heats.csv", heats.map(heat => heat.join(",")).join("\n"))
+      outcome = run_command(
+        "--length 300 --lanes {lane_count} --seed {seed} --crews {names.join(",")} "
+          + "--schedule heats.csv --rowed round{round}.csv --save round{round + 1}.csv"
+      )
+      expect outcome.exit_code == 0
+      saved.add(record_lines(outcome.stdout))
+      expect read_file("round{round + 1}.csv") == saved
+
+      carried = Map.of(names, name => (name, totals.get(name) else 0))
+      totals = check_round(outcome.stdout, carried, heats, last_heat)
+      last_heat += heats.size
+    }
+  })
+}
+
+// Checks a report against what each crew should carry into it, and returns the crews' totals.
+fn check_round(
+  output: Str,
+  carried: Map<Text, Int>,
+  heats: [List<Text>],
+  last_heat: Int,
+) -> Map<Text, Int> {
+  penalties = table_in(output, 0).map(row => milliseconds_in(row[2]))
+  drawn = table_in(output, 1)
+  expect drawn.map(row => row[0]) == List.filled_by(heats.size, heat => "{last_heat + heat + 1}")
+  expect drawn.map(row => row[1..].filter(cell => cell != "-").sorted())
+    == heats.map(crews => crews.sorted())
+
+  var totals = copy carried
+  for row in drawn {
+    for lane, crew in row[1..] {
+      if crew != "-" { totals.get_or_insert(crew, 0) += penalties[lane] }
+    }
+  }
+
+  racing = Set.of(heats.flat_map(heat => heat))
+  ordered = racing.map(name => totals[name]).sorted()
+  (low, high) = (ordered[0], ordered[ordered.size - 1])
+  expect table_in(output, 2).map(row => row[0]) == carried.keys()
+  for row in table_in(output, 2) {
+    total = totals[row[0]]
+    expect milliseconds_in(row[1]) == carried[row[0]] and milliseconds_in(row[2]) == total
+    mark = row[3..].join(" ")
+    expect (mark == "not racing") == not racing.has(row[0])
+    expect (mark == "luckiest") == (racing.has(row[0]) and total == low < high)
+    expect (mark == "unluckiest") == (racing.has(row[0]) and total == high > low)
+  }
+
+  largest = heats.map(crews => crews.size).max() else panic("there's a heat")
+  to_beat = min(
+    spread_in(
+      heats,
+      penalties,
+      (heat, entry) => (last_heat + heat + entry) % penalties.size,
+      carried,
+    ),
+    spread_in(heats, penalties, (heat, entry) => (last_heat + heat + entry) % largest, carried),
+  )
+  last_line = table_in("\n{output.lines()[output.lines().size - 1]}", 0)[0]
+  expect milliseconds_in(last_line[1]) == high - low <= to_beat
+  expect milliseconds_in(last_line[7]) == to_beat
+  totals
 }
