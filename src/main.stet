@@ -134,6 +134,10 @@ fn read_schedule(options: Options) -> Schedule {
 }
 
 fn read_record(file: cli.File, names: [Text], through: LastHeat?) -> Record {
+  claim if succeeds and through is some(last) {
+    every row in result { row.heat <= last }
+  }
+
   crews = schedule.crew_names(names) catch e { fail Refusal { message: e.message() } }
   text = read_text(file)
   record.parse(crews, text, through) catch e {
