@@ -28,7 +28,8 @@ Build it with `stet build -o fairlanes`, and run it:
 
 `--length` is in whole meters, and `--speed` is a boat's speed in still water, 5 m/s by default. A
 `-` in the draw is an empty lane. It exits with 2 if the input is refused, and with 3 if the report
-couldn't be written. If its reader stops early, as `head` does, it may end quietly with 141.
+or a record couldn't be written. If its reader stops early, as `head` does, it may end quietly with
+141.
 
 In a simple rotation, heat 1's crews take lanes 1, 2, 3 and so on, in the order that they're listed
 for the heat. Each later heat starts one lane further on, and wraps around. There are two: one goes
@@ -56,20 +57,72 @@ reading or the last measured lane, it stays the same.
     ./fairlanes --length 1000 --lanes 3 --crews Avon,Cam,Dee,Exe,Fal,Ouse \
       --schedule heats.csv --readings river.csv
 
+A lane's time comes from the current at every half meter, and not from what lies between. So it can
+be a few milliseconds out where the current changes sharply, and far more where it nearly stops the
+boat. On 2,000 m of still water with readings of 0, -4.99 and 0 m/s at 990, 1,000 and 1,010 m, it's
+444.289 s, where the exact time is 420.908 s. A lane that takes over 4,294,967.295 s, which is
+between 49 and 50 days, is refused.
+
+## Round by round
+`--save` also writes a record of the draw, to a path that mustn't exist yet. `--rowed` reads one,
+and the draw then evens out what each crew carries from it plus its new lanes' penalties. A new
+record has the rowed heats too, so each round needs just the last one's file.
+
+    crews=Avon,Cam,Dee,Exe,Fal,Ouse
+    printf '%s\n' Avon,Cam,Dee Exe,Fal,Ouse > heats.csv
+    ./fairlanes --length 2000 --lanes 4 --crews $crews --schedule heats.csv --seed 2 \
+      --save round1.csv
+    echo Avon,Cam,Fal,Ouse > final.csv
+    ./fairlanes --length 2000 --lanes 4 --crews $crews --schedule final.csv --seed 3 \
+      --rowed round1.csv
+
+`--crews` is still the whole entry list, and `--heats` or `--schedule` gives just the new heats.
+They're numbered on from the highest rowed heat, and the simple rotations go by those numbers, so
+heat 3 starts two lanes on. The crew table gains a `Carried (s)` column. A crew that's in no new
+heat is marked `not racing`, and counts toward no spread. A round is drawn without regard to later
+ones, so rounds that are known in advance can come out fairer if they're drawn together.
+
+If the river changes partway through a draw, `--through N` says that only the record's heats up to N
+were rowed. Later ones are dropped, and their crews needn't be in `--crews`.
+
+A record is CSV with a row for each crew in each heat. You can correct it in a spreadsheet: rows may
+be in any order, heat numbers may skip, and blank rows are passed over.
+
+| Column | What it holds |
+|-|-|
+| `heat` | the heat, counting from 1 |
+| `lane` | the lane, counting from 1. It needn't be on today's course |
+| `crew` | one of `--crews`. A heat can't have a crew or a lane twice |
+| `penalty` | seconds, from 0 to 4294967.295, with up to three decimals |
+
 ## What's proved
 These hold for any run that finishes. That a run does finish, without a panic, isn't proved.
 
 **The draw**
+
+Here a heat is a new heat, and the spread is among the crews that are in one.
 - In every heat, each racing crew gets exactly one lane, and no lane gets two crews.
 - The spread is never worse than that of either simple rotation.
 - A rotation with no spread is itself the draw. If both have none, it's the one through all the
   lanes.
-- When every crew races in every heat, and the number of heats is a multiple of the number of crews,
-  the spread is 0, however many lanes are spare.
+- When every racing crew is in every heat, and the number of heats is a multiple of the number of
+  those crews, the spread is no larger than they carried in. Without `--rowed` that's 0, on a full
+  course or with lanes spare.
 - Each heat's matching gives the least spread possible, given the other heats. So no one heat of the
   finished draw can be redrawn to make the spread smaller. Redrawing several at once may do better.
-- A crew's total is the sum of its lanes' penalties, and the spread is the largest total less the
-  smallest.
+- A crew's total is the sum of its penalties in the record that was read and of its new lanes'
+  penalties. The spread is the largest total less the smallest.
+
+**The record**
+
+These are about a record's rows. Writing them as CSV and reading them back is only tested.
+- A new record begins with the rowed heats' rows as they were read. Each other row is of a crew in
+  the lane that it was drawn in, with that lane's penalty, in a heat after all the rowed ones.
+- Each crew's penalties in the new record add up to its total, to the millisecond.
+- No row after `--through`'s heat is kept. That all the others are kept is only tested.
+- Nothing is written unless a draw was made, and with `--save` no report is printed unless the
+  record was saved. The program only writes or removes a file that it has just created, and it tries
+  to remove that file if the save fails.
 
 **The lanes**
 - Given the lanes' times, a lane's penalty is the time that it loses to the fastest.
@@ -84,18 +137,22 @@ These hold for any run that finishes. That a run does finish, without a panic, i
 
 **The report**
 - The tables' cells have each lane's time and penalty, each racing crew's name in its lane and no
-  other, a `-` in just the empty lanes, and each crew's total, with the luckiest and unluckiest
-  marked. The proof stops at the cells, which a library then lines up.
+  other, a `-` in just the empty lanes, and each crew's total, with the luckiest, the unluckiest and
+  those not racing marked. With `--rowed`, they also have what each crew carries. The proof stops at
+  the cells, which a library then lines up.
 - No two crews' names are printed as the same text, and none as a `-` or an empty cell. That names
   which differ only in spaces or invisible characters are refused too is only tested.
 - The last line's figures are that draw's spread and the smaller of the two rotations' spreads.
 - Apart from `--help`, a run that exits with 0 prints that report and nothing else. If the input is
   refused, no part of a report is printed.
-- The same schedule, course, speed and current always give the same report. The program never reads
-  the clock or the system's random numbers.
+- The same schedule, record, course, speed and current always give the same report. The program
+  never reads the clock or the system's random numbers.
 
 ## What's only tested
-- Reading the options, the crews' names and the two kinds of file.
+- Reading the options, the crews' names and the three kinds of file.
+- That a saved record is in order, has one row for each crew in each heat, and reads back exactly.
+- What a failing disk, a power cut or a second run that saves to the same path leaves, and the exit
+  codes for those.
 - The current that a seed or the readings give at each point, and the lanes' times.
 - That valid input is accepted, and that a lane is only refused as too slow if it takes over 49 days.
 - That the tables are lined up, and that a seed's draw stays the same from one version to the next.
