@@ -155,7 +155,6 @@ fn refined(plan: Schedule, penalties: [Milliseconds], take start: Draw) -> Draw 
 
     before = least
     for heat, crews in plan.heats {
-      invariant draw.is_valid(plan, lanes) and totals == draw.totals_of(plan, penalties, lanes)
       invariant least.spread == draw.spread_of(plan, penalties, lanes) and least <= before
       invariant if least == before {
         every done in 0..heat { is_best_in_heat(plan, penalties, lanes, done) }

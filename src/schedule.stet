@@ -266,6 +266,7 @@ pub fn crew_names(names: [Text]) -> List<Text> {
   if names.is_empty() { fail ScheduleError.no_crews }
   var crews = List<Text>(), seen = Set<Text>()
   for typed in names {
+    // So a name with a new key differs from all the earlier ones.
     invariant every earlier in crews { seen.has(name_key(earlier)) }
 
     name = unicode.trim(typed)
