@@ -1,10 +1,9 @@
 # Notes
 
 ## Open questions
-- **Should a mistake in a heat that `--through` drops still refuse the record?** The ticket only lets
-  off that heat's unknown crews. So a bad lane or penalty there, or a crew or lane twice, is refused.
-- **Should a record stay if its report then can't be printed?** It does, since it's whole, and the
-  message says so. The same command without `--save` prints the report again.
+- **Should a scratched crew's rowed heats stay in a saved record?** The ticket has the record come out
+  as if the name were struck out by hand, but a rowed heat never changes (rule 10). So its rowed rows
+  are kept, and new heats are numbered on from the highest rowed heat, even one that it rowed alone.
 
 ## Rules that must always hold
 1. In every heat, each racing crew gets exactly one lane, and no lane gets two crews.
@@ -23,12 +22,15 @@
 10. A rowed heat never changes, and what one run saves the next carries to the millisecond.
 11. `--save` never overwrites, and doesn't change the report. A refused run writes nothing. If the
     record can't be written whole, the run exits with 3, leaves no file and prints no report.
+12. No scratched crew is given a lane, and every other crew races in just the heats that it was down
+    for.
+13. The order of the names in `--scratch` makes no difference, even to a refusal.
 
 ## Other rules
 - A penalty is the time lost to the fastest lane. So where crews race different numbers of heats, a
   crew with fewer heats tends to get slower lanes, since it's the totals that are evened out.
 - The program never picks a crew's opponents, so a bare number of heats is refused if there are more
-  crews than lanes.
+  crews than lanes after scratching.
 - All crews row at the same speed, down the middle of lanes that are 13.5 m wide. They steer into a
   cross current to hold their lane, which slows them whichever side it comes from.
 - A lane's time comes from the current at every half meter. A lane can't be rowed if the boat can't
@@ -47,13 +49,17 @@
 - A schedule is refused if a heat has an unknown crew, a crew twice or more crews than lanes, if it
   has no heats, or if a crew is in no heat, rowed or new. Blank cells and rows are passed over. A
   refusal calls a heat by the number that the report would give it.
-- With `--heats`, the whole entry list races in every new heat, whoever has rowed.
+- Those checks come after scratching, so a scratched crew may be in no heat, or twice in one. But
+  `--crews` and the record are checked whole, with the scratched crews in them.
+- With `--heats`, every crew that isn't scratched races in every new heat, whoever has rowed.
 - New heats are numbered on from the highest heat that's kept, which may be below `--through`'s
   number. A crew that's only in dropped heats hasn't rowed.
+- A heat that `--through` drops may have unknown crews, but any other mistake there refuses the record.
 - A record's columns may be in any order or case, and spaces around a cell don't count. A repeated
   column is refused, and so is a cell under no column's name, unless it's blank.
 - A recorded penalty goes by its value, so 1.2500 is read as 1.250, and 1.2501 is refused. A heat or
   lane is written without a decimal point, and none is numbered above 9,223,372,036,854,775,807.
+- A saved record stays if its report then can't be printed, and the message says so.
 - A run that's killed while it saves may leave an empty file, which `--rowed` refuses, but never part
   of a record.
 - A saved record spells the rowed heats' crews as in `--crews` too, and its lines end in LF. Names
