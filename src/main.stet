@@ -9,6 +9,7 @@ import ./record { Record }
 import ./regatta { Current }
 import ./river { River }
 import ./schedule { Schedule }
+import ./scratch
 import ./survey { Survey }
 
 type LastHeat = Int where it >= 0, "has to be 0 or more"
@@ -18,6 +19,7 @@ data Options {
   length: course.Meters,       // the length of the course
   lanes: course.LaneCount,     // the number of lanes
   crews: Text,                 // the crews' names, with commas between them
+  scratch: Text?,              // those that have withdrawn, with commas between them
   heats: schedule.HeatCount?,  // the number of new heats, which every crew races in
   schedule: cli.File?,         // or a CSV with a row of crews for each heat
   readings: cli.File?,         // a CSV of measured currents: lane,distance,along,across
@@ -32,7 +34,10 @@ data Options {
     through is none or rowed is not none, "--through needs --rowed"
 
 Options is cli.Cli {
-  length as "--length METERS", crews as "--crews NAMES", speed as "--speed SPEED"
+  length as "--length METERS",
+  crews as "--crews NAMES",
+  scratch as "--scratch NAMES",
+  speed as "--speed SPEED"
 }
 
 // The draw depends on nothing but the options and the files that they name.
@@ -111,6 +116,9 @@ fn read_schedule(options: Options) -> Schedule {
   }
 
   names = options.crews.split(',').map(name => Text(name))
+  scratched = read_scratched(names, options.scratch)
+
+  // The record is read against all the names, since a crew may have rowed before it withdrew.
   rowed = if options.rowed is some(source) {
     read_record(source, names, options.through)
   } else {
@@ -119,17 +127,25 @@ fn read_schedule(options: Options) -> Schedule {
 
   file = options.schedule else {
     heats = options.heats else panic("the options have heats or a schedule")
-    return Schedule.all_race(names, options.lanes, heats, rowed) catch e {
+    return Schedule.all_race(names, options.lanes, heats, rowed, scratched) catch e {
       fail Refusal { message: e.message() }
     }
   }
 
   text = read_text(file)
-  Schedule.parse(names, options.lanes, text, rowed) catch e {
+  Schedule.parse(names, options.lanes, text, rowed, scratched) catch e {
     match e {
       schedule.ScheduleError(problem) => fail Refusal { message: problem.message() }
       csv.ParseError(problem) => fail Refusal { message: "{file}: {problem}" }
     }
+  }
+}
+
+fn read_scratched(names: [Text], option: Text?) -> List<Text> {
+  typed = option else return []
+  crews = schedule.crew_names(names) catch e { fail Refusal { message: e.message() } }
+  scratch.named_crews(crews, typed.split(',').map(name => Text(name))) catch e {
+    fail Refusal { message: e.message() }
   }
 }
 

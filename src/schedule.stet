@@ -5,8 +5,9 @@ import ./record { Record }
 
 pub type HeatCount = Int where it >= 1, "has to be at least 1"
 
-// `entry_list` has every crew, and `crews` just those in a new heat, which the draw evens out. A
-// heat lists its crews by their positions in `crews`, and `carried` goes by those too.
+// `entry_list` has every crew that isn't scratched, and `crews` just those in a new heat, which the
+// draw evens out. A heat lists its crews by their positions in `crews`, and `carried` goes by those
+// too. `rowed` keeps the rows of a crew that has since been scratched.
 pub type Schedule {
   pub readonly entry_list: List<Text>,
   pub readonly crews: List<Text>,
@@ -63,6 +64,7 @@ pub type ScheduleError =
   | crowded_heat(heat: i128, crew_count: Int, lane_count: Int)
   | never_races(Text)
   | no_heats
+  | no_heats_left
   | out_of_numbers
 
 pub fn ScheduleError.message(self) -> Text {
@@ -80,44 +82,55 @@ pub fn ScheduleError.message(self) -> Text {
       "heat {heat + 1} has {crew_count} crews for {lane_count.with_noun("lane", "lanes")}"
     :never_races(name) => "\"{name}\" isn't in any heat"
     :no_heats => "the schedule has no new heats"
+    :no_heats_left => "there's no heat left to draw after --scratch"
     :out_of_numbers => "a heat can't be numbered above {Int.max_value()}"
   }
 }
 
-// Every crew races in every heat.
+// Every crew that isn't scratched races in every heat.
 pub fn Schedule.all_race(
   names: [Text],
   lane_count: Int,
   heat_count: HeatCount,
   rowed: Record = [],
+  scratched: [Text] = [],
 ) -> Schedule {
   claim if succeeds { result.lane_count == lane_count and result.rowed == rowed }
   claim if succeeds { counts_just_racers(result) }
   claim if succeeds {
-    result.crews.size == names.size
+    result.crews == result.entry_list
+      and (not scratched.is_empty() or result.crews.size == names.size)
       and result.heats.size == heat_count
-      and every heat in result.heats { heat == range_list(0, names.size) }
+      and every heat in result.heats { heat == range_list(0, result.crews.size) }
   }
 
-  crews = crew_names(names)
+  crews = still_entered(names, keys_of(scratched))
+  if crews.is_empty() { fail ScheduleError.no_heats_left }
   if crews.size > lane_count { fail ScheduleError.too_few_lanes(crews.size, lane_count) }
   everyone = List.filled_by(crews.size, crew => Int(crew))
   after_rowed(crews, crews, lane_count, List.filled(heat_count, everyone), rowed)
 }
 
 // Reads CSV with a row of crews' names for each heat. Blank cells and blank rows are passed over,
-// since a spreadsheet pads its shorter rows.
-pub fn Schedule.parse(names: [Text], lane_count: Int, text: Str, rowed: Record = []) -> Schedule {
+// since a spreadsheet pads its shorter rows. A scratched crew's cell counts as blank.
+pub fn Schedule.parse(
+  names: [Text],
+  lane_count: Int,
+  text: Str,
+  rowed: Record = [],
+  scratched: [Text] = [],
+) -> Schedule {
   claim if succeeds { result.lane_count == lane_count and result.rowed == rowed }
   claim if succeeds { counts_just_racers(result) }
 
-  entry_list = crew_names(names)
+  struck = keys_of(scratched)
+  entry_list = still_entered(names, struck)
   keys = entry_list.map(name => name_key(name))
   last_rowed = record.last_heat(rowed)
   var heats = List<List<Int>>()
   for row in csv.rows(text, ',') {
     heat = i128(last_rowed) + heats.size
-    entered = entrants(row, keys, heat)
+    entered = entrants(row, keys, struck, heat)
     if entered.size > lane_count {
       fail ScheduleError.crowded_heat(heat, entered.size, lane_count)
     }
@@ -131,8 +144,16 @@ pub fn Schedule.parse(names: [Text], lane_count: Int, text: Str, rowed: Record =
     if not racing.has(entrant) and not carried.has(name) { fail ScheduleError.never_races(name) }
   }
 
+  if heats.is_empty() and not scratched.is_empty() { fail ScheduleError.no_heats_left }
   (crews, renumbered) = racing_only(entry_list, heats)
   after_rowed(entry_list, crews, lane_count, renumbered, rowed)
+}
+
+fn keys_of(names: [Text]) -> Set<Text> { Set.of(names.map(name => name_key(name))) }
+
+// Checks all the crews' names, and returns those whose keys aren't struck out.
+fn still_entered(names: [Text], struck: Set<Text>) -> List<Text> {
+  crew_names(names).filter(name => not struck.has(name_key(name)))
 }
 
 // Returns the crews that are in a heat, and the same heats with their positions among those crews.
@@ -241,15 +262,16 @@ pub fn Schedule.has_whole_cycles(self) -> Bool {
     and @heats.all(heat => heat.size == @crews.size)
 }
 
-// Returns the crews that one row names. `keys` has the key of each crew's name.
-fn entrants(row: [Text], keys: [Text], heat: i128) -> List<Int> {
+// Returns the crews that one row names. `keys` has the key of each crew's name, and `struck` those
+// of the names to pass over.
+fn entrants(row: [Text], keys: [Text], struck: Set<Text>, heat: i128) -> List<Int> {
   claim if succeeds { are_distinct_below(result, keys.size) }
 
   var entered = List<Int>()
   for cell in row {
     name = unicode.trim(cell)
     key = name_key(name)
-    if key == name_key("") { continue }
+    if key == name_key("") or struck.has(key) { continue }
     crew = keys.find(key) else fail ScheduleError.unknown_crew(heat, name)
     if entered.has(crew) { fail ScheduleError.entered_twice(heat, name) }
     entered.push(crew)

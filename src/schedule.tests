@@ -90,3 +90,18 @@ test "the heats' numbers can run out, but don't overflow" {
   expect after(rows, "Dee\nDee") fails ScheduleError.out_of_numbers
   expect after(rows, "Dee\nDee\nDee\nFal") fails ScheduleError.unknown_crew(_, "Fal")
 }
+
+fn without_cam(text: Str) -> Schedule {
+  Schedule.parse(["Avon", "Cam", "Dee", "Exe"], 2, text, scratched: ["Cam"])
+}
+
+test "a scratched crew's cells count as blank, however many there are" {
+  plan = without_cam("Exe, CAM,Avon\nCam\ncam,Dee,Cam")
+  expect plan.entry_list == ["Avon", "Dee", "Exe"] and plan.heats == [[2, 0], [1]]
+}
+
+expect without_cam("Avon,Dee\nExe") succeeds
+expect without_cam("Cam\nAvon,Cam,Dee,Exe") fails ScheduleError.crowded_heat(0, 3, 2)
+expect without_cam("Cam\nAvon,Dee\nCam,Fal") fails ScheduleError.unknown_crew(1, "Fal")
+expect without_cam("Avon,Cam\nExe") fails ScheduleError.never_races("Dee")
+expect Schedule.all_race(["Avon", "Cam", "cam"], 3, 1, scratched: ["Cam"]) fails :same_name("cam")
