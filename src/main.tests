@@ -1100,3 +1100,62 @@ test "a crew that rowed before it was scratched leaves the report, but not the r
     expect read_file("next.csv") == rowed + "3,1,A,0.000\n3,2,C,50.000\n"
   })
 }
+
+fn as_rows(heats: [List<Text>]) -> Text { heats.map(heat => heat.join(",")).join("\n") }
+
+// Each of the crews has rowed a heat alone.
+fn record_of(crews: [Text]) -> Text {
+  "heat,lane,crew,penalty\n" + crews.map(crew => "{crew[1..]},1,{crew},0.{crew[1..]}00\n").join("")
+}
+
+test "--scratch, in any order, gives what striking the names out by hand does" (
+  picks: [[Few; 4]; 4],
+  withdrawn: [Few; 3],
+  lane_count: Few,
+  all_race: Bool,
+  has_rowed: Bool,
+  seed: u64,
+) with scenarios {
+  with_tool(() => {
+    var scratched = Set.of(withdrawn).map(crew => "c{crew}"), rng = random.new(seed)
+    heats = picks[..].map(row => Set.of(row).map(crew => "c{crew}")) + [["c7"]]
+    var names = Set.of(heats.flat_map(heat => heat) + scratched).keys()
+    rng.shuffle(edit names)
+    left = names.filter(name => not scratched.has(name))
+    heats_left = heats.map(heat => heat.filter(name => left.has(name)))
+    write_file("heats.csv", as_rows(heats))
+    write_file("struck-heats.csv", as_rows(heats_left))
+
+    // The last rowed heat is c7's, which is never scratched, so the two runs number heats alike.
+    rowed = record_of(if has_rowed { names.sorted() } else { [] })
+    rowed_left = record_of(if has_rowed { left.sorted() } else { [] })
+    write_file("rowed.csv", rowed)
+    write_file("struck-rowed.csv", rowed_left)
+
+    var given = "--crews {names.join(",")}", struck = "--crews {left.join(",")}"
+    given.add(if all_race { " --heats 3" } else { " --schedule heats.csv" })
+    struck.add(if all_race { " --heats 3" } else { " --schedule struck-heats.csv" })
+    if has_rowed {
+      given.add(" --rowed rowed.csv")
+      struck.add(" --rowed struck-rowed.csv")
+    }
+
+    regatta = "--length 300 --lanes {lane_count} --seed {seed}"
+    by_hand = run_command("{regatta} {struck} --save by-hand.csv")
+    fits = if all_race {
+      left.size <= lane_count
+    } else {
+      heats_left.all(heat => heat.size <= lane_count)
+    }
+
+    expect by_hand.exit_code == if fits { 0 } else { 2 }
+    saved = read_file("by-hand.csv").map(text => rowed + text[rowed_left.size..])
+    for run_number in 0..2 {
+      expect run_command(
+        "{regatta} {given} --scratch {scratched.join(",")} --save {run_number}.csv"
+      ) == by_hand
+      expect read_file("{run_number}.csv") == saved
+      scratched.reverse()
+    }
+  })
+}
