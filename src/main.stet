@@ -112,10 +112,26 @@ fn read_schedule(options: Options) -> Schedule {
 
   claim if succeeds and options.schedule is none {
     options.heats == result.heats.size
+      and result.crews == result.entry_list
       and every heat in result.heats { heat == range_list(0, result.crews.size) }
   }
 
-  names = options.crews.split(',').map(name => Text(name))
+  claim if succeeds {
+    any read_scratched(entered, typed) returned withdrawn {
+      entered == split_names(options.crews)
+        and typed == options.scratch
+        and schedule.leaves_out(result, schedule.crew_names(entered), withdrawn)
+        and if options.schedule is some(file) {
+          any read_text(source) returned text {
+            identical(source, file)
+              and csv.rows(text, ',') succeeds
+              and schedule.follows_rows(result, csv.rows(text, ','), withdrawn)
+          }
+        }
+    }
+  }
+
+  names = split_names(options.crews)
   scratched = read_scratched(names, options.scratch)
 
   // The record is read against all the names, since a crew may have rowed before it withdrew.
@@ -141,12 +157,17 @@ fn read_schedule(options: Options) -> Schedule {
   }
 }
 
+fn split_names(typed: Str) -> List<Text> { typed.split(',').map(name => Text(name)) }
+
 fn read_scratched(names: [Text], option: Text?) -> List<Text> {
+  claim if option is none { succeeds and result.is_empty() }
+  claim if succeeds and option is some(given) {
+    result == scratch.named_crews(schedule.crew_names(names), split_names(given))
+  }
+
   typed = option else return []
   crews = schedule.crew_names(names) catch e { fail Refusal { message: e.message() } }
-  scratch.named_crews(crews, typed.split(',').map(name => Text(name))) catch e {
-    fail Refusal { message: e.message() }
-  }
+  scratch.named_crews(crews, split_names(typed)) catch e { fail Refusal { message: e.message() } }
 }
 
 fn read_record(file: cli.File, names: [Text], through: LastHeat?) -> Record {

@@ -97,6 +97,7 @@ pub fn Schedule.all_race(
 ) -> Schedule {
   claim if succeeds { result.lane_count == lane_count and result.rowed == rowed }
   claim if succeeds { counts_just_racers(result) }
+  claim if succeeds { leaves_out(result, crew_names(names), scratched) }
   claim if succeeds {
     result.crews == result.entry_list
       and (not scratched.is_empty() or result.crews.size == names.size)
@@ -104,11 +105,14 @@ pub fn Schedule.all_race(
       and every heat in result.heats { heat == range_list(0, result.crews.size) }
   }
 
-  crews = still_entered(names, keys_of(scratched))
+  crews = still_entered(names, scratched)
   if crews.is_empty() { fail ScheduleError.no_heats_left }
   if crews.size > lane_count { fail ScheduleError.too_few_lanes(crews.size, lane_count) }
   everyone = List.filled_by(crews.size, crew => Int(crew))
-  after_rowed(crews, crews, lane_count, List.filled(heat_count, everyone), rowed)
+  heats = List.filled(heat_count, everyone)
+  prove every crew in 0..crews.size { heats[0][crew] == crew and heats[0].has(crew) }
+  prove all_race_in(heats, crews.size)
+  after_rowed(crews, crews, lane_count, heats, rowed)
 }
 
 // Reads CSV with a row of crews' names for each heat. Blank cells and blank rows are passed over,
@@ -122,15 +126,27 @@ pub fn Schedule.parse(
 ) -> Schedule {
   claim if succeeds { result.lane_count == lane_count and result.rowed == rowed }
   claim if succeeds { counts_just_racers(result) }
+  claim if succeeds { leaves_out(result, crew_names(names), scratched) }
+  claim if succeeds { follows_rows(result, csv.rows(text, ','), scratched) }
 
+  entry_list = still_entered(names, scratched)
   struck = keys_of(scratched)
-  entry_list = still_entered(names, struck)
   keys = entry_list.map(name => name_key(name))
   last_rowed = record.last_heat(rowed)
   var heats = List<List<Int>>()
-  for row in csv.rows(text, ',') {
+  rows = csv.rows(text, ',')
+  for at, row in rows {
+    invariant every heat in heats { are_distinct_below(heat, keys.size) }
+    invariant heats.map(heat => heat.map(crew => keys[crew]))
+      == rows[..at].map(done => left_in(done, scratched)).filter(left => left.size > 0)
+
     heat = i128(last_rowed) + heats.size
     entered = entrants(row, keys, struck, heat)
+    proof filter_same(
+      row.map(cell => name_key(unicode.trim(cell))),
+      key => key != name_key("") and not struck.has(key),
+      key => key != name_key("") and not is_among(key, scratched),
+    )
     if entered.size > lane_count {
       fail ScheduleError.crowded_heat(heat, entered.size, lane_count)
     }
@@ -146,14 +162,66 @@ pub fn Schedule.parse(
 
   if heats.is_empty() and not scratched.is_empty() { fail ScheduleError.no_heats_left }
   (crews, renumbered) = racing_only(entry_list, heats)
+  prove every at in 0..heats.size {
+    renumbered[at].map(crew => name_key(crews[crew])) == heats[at].map(crew => keys[crew])
+  }
+
+  prove renumbered.map(heat => heat.map(crew => name_key(crews[crew])))
+    == heats.map(heat => heat.map(crew => keys[crew]))
   after_rowed(entry_list, crews, lane_count, renumbered, rowed)
 }
 
-fn keys_of(names: [Text]) -> Set<Text> { Set.of(names.map(name => name_key(name))) }
+// The report lists all but the scratched crews, in their order, and no scratched crew is racing.
+pub spec fn leaves_out(plan: Schedule, crews: [Text], scratched: [Text]) -> Bool {
+  plan.entry_list == crews.filter(crew => not is_among(name_key(crew), scratched))
+    and every crew in scratched { not plan.crews.has(crew) }
+}
 
-// Checks all the crews' names, and returns those whose keys aren't struck out.
-fn still_entered(names: [Text], struck: Set<Text>) -> List<Text> {
-  crew_names(names).filter(name => not struck.has(name_key(name)))
+// The heats are the rows that have anyone left, each with just those crews, in the row's order.
+pub spec fn follows_rows(plan: Schedule, rows: [List<Text>], scratched: [Text]) -> Bool {
+  plan.heats.map(heat => heat.map(crew => name_key(plan.crews[crew])))
+    == rows.map(row => left_in(row, scratched)).filter(row => row.size > 0)
+}
+
+// The keys of a row's names, without the blank ones and the scratched ones.
+spec fn left_in(row: [Text], scratched: [Text]) -> [Text] {
+  row
+    .map(cell => name_key(unicode.trim(cell)))
+    .filter(key => key != name_key("") and not is_among(key, scratched))
+}
+
+spec fn is_among(key: Text, names: [Text]) -> Bool {
+  any name in names { name_key(name) == key }
+}
+
+fn keys_of(names: [Text]) -> Set<Text> {
+  claim every key: Text { result.has(key) == is_among(key, names) }
+
+  Set.of(names.map(name => name_key(name)))
+}
+
+// Checks all the crews' names, and returns those that aren't scratched.
+fn still_entered(names: [Text], scratched: [Text]) -> List<Text> {
+  claim if succeeds { are_told_apart(result) and are_printed_apart(result) }
+  claim if succeeds {
+    crew_names(names) succeeds
+      and result == crew_names(names).filter(crew => not is_among(name_key(crew), scratched))
+  }
+
+  claim if succeeds {
+    every crew in scratched { not result.has(crew) }
+  }
+
+  claim if succeeds and scratched.is_empty() { result.size == names.size }
+
+  crews = crew_names(names)
+  struck = keys_of(scratched)
+  proof filter_same(
+    crews,
+    crew => not struck.has(name_key(crew)),
+    crew => not is_among(name_key(crew), scratched),
+  )
+  crews.filter(crew => not struck.has(name_key(crew)))
 }
 
 // Returns the crews that are in a heat, and the same heats with their positions among those crews.
@@ -266,6 +334,11 @@ pub fn Schedule.has_whole_cycles(self) -> Bool {
 // of the names to pass over.
 fn entrants(row: [Text], keys: [Text], struck: Set<Text>, heat: i128) -> List<Int> {
   claim if succeeds { are_distinct_below(result, keys.size) }
+  claim if succeeds {
+    result.map(crew => keys[crew]) == row
+      .map(cell => name_key(unicode.trim(cell)))
+      .filter(key => key != name_key("") and not struck.has(key))
+  }
 
   var entered = List<Int>()
   for cell in row {
