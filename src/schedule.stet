@@ -111,7 +111,6 @@ pub fn Schedule.all_race(
   everyone = List.filled_by(crews.size, crew => Int(crew))
   heats = List.filled(heat_count, everyone)
   prove every crew in 0..crews.size { heats[0][crew] == crew and heats[0].has(crew) }
-  prove all_race_in(heats, crews.size)
   after_rowed(crews, crews, lane_count, heats, rowed)
 }
 

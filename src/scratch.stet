@@ -89,6 +89,5 @@ pub proof fn order_is_ignored(crews: [Text], names: [Text], reordered: [Text]) {
       and named_crews(crews, names) == named_crews(crews, reordered)
   }
 
-  permutation_distinct(reordered, names, typed => typed_key(typed))
   filter_same(crews, crew => is_named(crew, names), crew => is_named(crew, reordered))
 }
