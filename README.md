@@ -95,6 +95,21 @@ be in any order, heat numbers may skip, and blank rows are passed over.
 | `crew` | one of `--crews`. A heat can't have a crew or a lane twice |
 | `penalty` | seconds, from 0 to 4294967.295, with up to three decimals |
 
+## When a crew withdraws
+`--scratch` names the crews that have withdrawn, with commas between them. Leave them in `--crews`
+and in your files. The names match as in a schedule, and one that's blank, is there twice or isn't in
+`--crews` is refused.
+
+    ./fairlanes --length 2000 --lanes 3 --crews Avon,Cam,Dee,Exe --heats 3 --seed 2 --scratch Cam
+
+The draw is made as if they were struck out of `--crews` and the schedule. They get no lane and no
+line in the crew table, and count toward no spread. A heat's size is counted without them, and a crew
+that's left alone still gets a lane. A heat that's left with nobody is passed over, so later heats
+move up a number, and a run with no heat left is refused. A scratched crew needn't be in any heat, so
+the same `--crews` and `--scratch` serve all day.
+
+Heats that a crew rowed before it withdrew stay as they were, in a saved record and in the numbering.
+
 ## What's proved
 These hold for any run that finishes. That a run does finish, without a panic, isn't proved.
 
@@ -112,6 +127,15 @@ Here a heat is a new heat, and the spread is among the crews that are in one.
   finished draw can be redrawn to make the spread smaller. Redrawing several at once may do better.
 - A crew's total is the sum of its penalties in the record that was read and of its new lanes'
   penalties. The spread is the largest total less the smallest.
+
+**Scratching**
+
+These take as given how the options and a schedule are split into names, and which names match.
+- No scratched crew is in a new heat or has a line in the crew table. Every other crew has a line.
+- Every other crew races in just the heats that it was down for. With a schedule, the new heats are
+  the rows that have anyone left, and both the rows and their crews keep their order.
+- The names in `--scratch` are accepted just when none is blank, repeated or missing from `--crews`.
+  In any order, they scratch the same crews. That a refusal's words are the same too is only tested.
 
 **The record**
 
@@ -150,6 +174,8 @@ These are about a record's rows. Writing them as CSV and reading them back is on
 
 ## What's only tested
 - Reading the options, the crews' names and the three kinds of file.
+- That `--scratch` gives the very report and new rows that striking the names out by hand does, and
+  that a run with no heat left is refused.
 - That a saved record is in order, has one row for each crew in each heat, and reads back exactly.
 - What a failing disk, a power cut or a second run that saves to the same path leaves, and the exit
   codes for those.
