@@ -111,7 +111,8 @@ the same `--crews` and `--scratch` serve all day.
 Heats that a crew rowed before it withdrew stay as they were, in a saved record and in the numbering.
 
 ## What's proved
-These hold for any run that finishes. That a run does finish, without a panic, isn't proved.
+These hold for any run that finishes, and they start from the input as it was read. It isn't proved
+that the input is read correctly, that valid input is accepted, or that a run ends without a panic.
 
 **The draw**
 
@@ -123,54 +124,56 @@ Here a heat is a new heat, and the spread is among the crews that are in one.
 - When every racing crew is in every heat, and the number of heats is a multiple of the number of
   those crews, the spread is no larger than they carried in. Without `--rowed` that's 0, on a full
   course or with lanes spare.
-- Each heat's matching gives the least spread possible, given the other heats. So no one heat of the
-  finished draw can be redrawn to make the spread smaller. Redrawing several at once may do better.
-- A crew's total is the sum of its penalties in the record that was read and of its new lanes'
-  penalties. The spread is the largest total less the smallest.
+- No one heat can be redrawn to make the spread smaller. Redrawing several at once may do better.
+- A crew's total is its penalties in the record plus those of its new lanes. The spread is the
+  largest total less the smallest.
 
 **Scratching**
 
-These take as given how the options and a schedule are split into names, and which names match.
+Which spellings count as the same name is only tested.
 - No scratched crew is in a new heat or has a line in the crew table. Every other crew has a line.
 - Every other crew races in just the heats that it was down for. With a schedule, the new heats are
   the rows that have anyone left, and both the rows and their crews keep their order.
-- The names in `--scratch` are accepted just when none is blank, repeated or missing from `--crews`.
-  In any order, they scratch the same crews. That a refusal's words are the same too is only tested.
+- No draw is made if a name in `--scratch` is blank, repeated or missing from `--crews`.
+- The names scratch the same crews in any order. That a refusal's words are the same too is only
+  tested.
 
 **The record**
 
 These are about a record's rows. Writing them as CSV and reading them back is only tested.
-- A new record begins with the rowed heats' rows as they were read. Each other row is of a crew in
-  the lane that it was drawn in, with that lane's penalty, in a heat after all the rowed ones.
+- A new record begins with the rowed heats' rows as they were read. Each row after those is for a new
+  heat, and has a crew, the lane that it was drawn in and that lane's penalty.
 - Each crew's penalties in the new record add up to its total, to the millisecond.
 - No row after `--through`'s heat is kept. That all the others are kept is only tested.
 - Nothing is written unless a draw was made, and with `--save` no report is printed unless the
-  record was saved. The program only writes or removes a file that it has just created, and it tries
-  to remove that file if the save fails.
+  record was saved.
+- The record only goes to a path that was free when the save began, and if the save fails, the
+  program tries to remove it. A file that another program puts there during the save can be lost.
 
 **The lanes**
 - Given the lanes' times, a lane's penalty is the time that it loses to the fastest.
 - The lanes' times and penalties depend only on the course, the boat's speed, and the seed or the
   readings. The crews, their order and the heats make no difference.
-- No draw is made unless the boat can hold its lane and make headway at every half meter of every
-  lane, and level with each reading that was found for that lane. A current is only called too
-  strong for a lane where it can't. The proof takes the current at each point as given. Finding a
-  lane's readings, and that the water between those points can then be rowed too, is only tested.
+- No draw is made unless the boat can hold its lane and make headway at each point that's checked.
+  Those are every half meter of every lane, and the points level with the lane's readings. Finding
+  those readings, the current at each point, and that the water in between can be rowed are only
+  tested.
 - At those points, no boat gets through a head or cross current that's faster than it is. That's
   proved for boats of 0.001 to 1,000 m/s and currents up to 1,000 m/s, to within a billionth of a m/s.
 
 **The report**
-- The tables' cells have each lane's time and penalty, each racing crew's name in its lane and no
-  other, a `-` in just the empty lanes, and each crew's total, with the luckiest, the unluckiest and
-  those not racing marked. With `--rowed`, they also have what each crew carries. The proof stops at
-  the cells, which a library then lines up.
+- The tables show each lane's time and penalty, each racing crew in its own lane and no other, and a
+  `-` in just the empty lanes.
+- The crew table shows each crew's total, and with `--rowed` what it carries. It marks the luckiest,
+  the unluckiest and those not racing.
 - No two crews' names are printed as the same text, and none as a `-` or an empty cell. That names
   which differ only in spaces or invisible characters are refused too is only tested.
 - The last line's figures are that draw's spread and the smaller of the two rotations' spreads.
 - Apart from `--help`, a run that exits with 0 prints that report and nothing else. If the input is
   refused, no part of a report is printed.
-- The same schedule, record, course, speed and current always give the same report. The program
-  never reads the clock or the system's random numbers.
+- The same crews and heats, listed in the same order, always give the same report for the same
+  record, course, speed and current. The program never reads the clock or the system's random
+  numbers.
 
 ## What's only tested
 - Reading the options, the crews' names and the three kinds of file.
@@ -180,12 +183,12 @@ These are about a record's rows. Writing them as CSV and reading them back is on
 - What a failing disk, a power cut or a second run that saves to the same path leaves, and the exit
   codes for those.
 - The current that a seed or the readings give at each point, and the lanes' times.
-- That valid input is accepted, and that a lane is only refused as too slow if it takes over 49 days.
+- That valid input is accepted, so that no good `--scratch` or rowable lane is refused by mistake.
 - That the tables are lined up, and that a seed's draw stays the same from one version to the next.
 - How near the whole search comes to the best draw. It finds the best one in the cases tested, which
   are up to four crews in three heats, and 16 regattas of 12 crews on 6 lanes in two or three rounds.
   Another 24, of 6 to 24 crews, are held to the spreads that it reaches today. It can miss the best
-  draw, most often with lanes to spare.
+  draw, with or without lanes to spare. In larger regattas it often does, sometimes by over a second.
 
 ## What's checked as it runs
 - The options' ranges, and that a reading's numbers are finite. Bad input is refused.
