@@ -47,3 +47,51 @@ are first. The course is 2,000 m, and river.csv has lanes 1 to 3 at 0.3, 0.25 an
    unnamed empty column, or a row that stops before its `across` cell refuses the file.
 9. **Extreme input behaves as documented.** README.md's current that nearly stops the boat does give
    444.289 s. A 20,000 km lane takes 7 s, and an absurd `--heats` exits with 102.
+
+## 2027-01-07, second review, of d328128
+**No bug found.** This one looked where the first didn't, and its nine points still stand.
+
+### What was tried
+- Seeds: 1,104 of them each gave different lane times, with lanes averaging 0.15 to 0.44 m/s. Adding
+  lanes left the others' times alone. Over two heats, no place in `--crews` was clearly luckier.
+- Order: 150 regattas, each listed in four orders. The lanes' times never changed.
+- Readings: 60 ragged surveys with cross currents, against a finer integral, agreed to within 8 ms.
+  Also units, decimal commas, `NA`, semicolons and UTF-16, and each kind of file in another's place.
+- Names: 3,000 random pairs made of quotes, controls and marks. All 2,071 that were accepted came
+  back through a saved record and a quoted schedule. Also right-to-left names and bytes that aren't
+  UTF-8.
+- Output: closed, full and non-blocking, a limit on file size, and 15 odd `--save` paths.
+- Time: 360 schedules of fixed, mixed and ragged heats, with and without spare lanes. Up to 400 crews
+  on 10 lanes took under 0.3 s. The slowest, 2,000 crews for 41 rounds on 60 lanes, took 29 s.
+
+### For the owner to decide
+The worst are first. The course and river.csv are as above.
+
+1. **Hebrew or Arabic names can be shown under the wrong lanes.** With `--lanes 3 --heats 1` on
+   river.csv, and the three names below as `--crews`, the first crew is drawn in lane 1 and the last
+   in lane 3. Laid out by Unicode's rules for right-to-left text, as in a browser and some terminals,
+   those two change places under the headings. The carried and total figures change places too. I
+   saw that through the FriBidi library, and not on a screen. The report's bytes and the record are
+   right, so I haven't called it a bug. Should the tables keep such names in their columns?
+
+       ירדן,ירקון,קישון
+
+2. **A small heat can get unequal lanes while equal ones are free.** Take four lanes at 0.3, 0.3, 0.25
+   and 0.18 m/s, and the heats `Avon,Cam,Dee,Exe` and `Fal,Ouse`. Fal and Ouse get lanes 2 and 3, so
+   Ouse loses 3.594 s in their only race. Lanes 1 and 2 would make that race level, and the spread is
+   8.742 s either way. Should a level race break such a tie?
+3. **A missing reading can make a lane look slow, without a warning.** Let all three lanes be 0.1 m/s
+   at each end and 0.4 m/s at 1,000 m, and leave out lane 2's middle reading. Lane 2 gets a penalty of
+   11.101 s, since its neighbors' readings aren't used. A file that's cut short after lane 1 reports
+   a spread of 0, and readings in cm/s are accepted, though 2,000 m then takes 57 s.
+4. **A crew with a bye can't be in `--crews` yet.** README.md says that round by round it's "still the
+   whole entry list". But `--crews Avon,Cam,Dee` with the first round `Avon,Cam` is refused, since Dee
+   "isn't in any heat", as NOTES.md says. Leaving Dee out until it races works.
+5. **Whoever lists the crews can choose their lanes.** With one heat on a full course, `--crews A,B,C`
+   got lanes 1, 2 and 3 on each seed tried, and `C,B,A` the reverse. The order can change the spread
+   too, which it did in 4 of the 150 regattas, by up to 0.666 s. Should ties be drawn by lot?
+6. **Names that aren't UTF-8 can match the wrong crew.** Typed in Latin-1, `--scratch Müwe` scratches
+   `Möwe`, since both are printed as `M�we`. A record saved with that name is refused once the name
+   is typed in UTF-8. Should such a name be refused at once, as a schedule in Latin-1 is?
+7. **Some schedules that look right are refused,** each with a clear message: `St Ann’s` for
+   `St Ann's`, the Turkish `IŞIK` for `Işık`, an unquoted `Avon "A"`, and a `-` for an empty place.
