@@ -229,6 +229,11 @@ fn regatta(crew_count: Size, heat_size: Int, lane_count: Int, rounds: Int, seed:
   Regatta { plan: Schedule.parse(names, lane_count, text), penalties: course.penalties(times) }
 }
 
+test "32 crews that are mixed afresh in each of four rounds on four lanes have no spread" {
+  Regatta { plan, penalties } = regatta(32, 4, 4, rounds: 4, seed: u64(each(1..=12)))
+  expect drawn_spread(plan, penalties) == 0
+}
+
 // One choice of lanes for all of a crew's heats. `places` has a bit for each lane of each heat.
 data Route { places: u64, total: Int }
 

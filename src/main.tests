@@ -510,6 +510,16 @@ test "five heats of five crews even out, in whatever order each lists them" with
   })
 }
 
+test "two heats that alternate for six rounds give each crew each lane once" with scenarios {
+  with_tool(() => {
+    write_file("heats.csv", "A,B,C,D,E,F\nG,H,I,J,K,L\n".repeat(6))
+    regatta = "--length 2000 --lanes 6 --crews A,B,C,D,E,F,G,H,I,J,K,L --schedule heats.csv"
+    outcome = run_command("{regatta} --seed 28")
+    expect outcome.exit_code == 0
+    expect outcome.stdout.contains("Spread: 0.000 s")
+  })
+}
+
 const six_crews = "--length 2000 --lanes 4 --crews Avon,Cam,Dee,Exe,Fal,Ouse"
 const first_round = "{six_crews} --schedule heats.csv --readings morning.csv"
 
