@@ -39,6 +39,11 @@ pub fn fair_draw(
       <= fairness.highest(plan.carried) - fairness.lowest(plan.carried)
   }
 
+  claim if schedule.can_share_lanes(plan) {
+    draw.spread_of(plan, penalties, result)
+      <= fairness.highest(plan.carried) - fairness.lowest(plan.carried)
+  }
+
   claim is_settled(plan, penalties, result)
 
   simple = draw.best_rotation(plan, penalties)

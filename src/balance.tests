@@ -212,6 +212,42 @@ test "whole cycles of new heats add nothing to the spread that the racing crews 
     <= carried[crew_count - 1] - carried[0]
 }
 
+// Deals out `race_count` races to each crew, in heats of `heat_size` that needn't fall into rounds.
+fn even_heats(names: [Text], heat_size: Int, race_count: Int, edit rng: random.Rng) -> Text {
+  var left = List.filled(names.size, race_count), heats = List<Text>()
+  var order = List.filled_by(names.size, crew => Int(crew))
+  while left.sum() > 0 {
+    // The crews with the most races left go first, so that the last heat is full too.
+    rng.shuffle(edit order)
+    var heat = copy order.sorted_by(crew => -left[crew])[..heat_size]
+    for crew in heat { left[crew] -= 1 }
+    rng.shuffle(edit heat)
+    heats.push(heat.map(crew => names[crew]).join(","))
+  }
+
+  rng.shuffle(edit heats)
+  heats.join("\n")
+}
+
+test "crews that can share the lanes equally never end further apart than they came in" (
+  costs: [u32; 8],
+  losses: [u8; 12]?,
+  heat_size: Few,
+  others: Few,
+  seed: u64,
+) {
+  penalties = costs[..heat_size + each(0, 2)]
+  names = List.filled_by(heat_size + others, crew => "{crew}")
+  carried = (losses else [0; 12])[..names.size].map(loss => u32(loss))
+  var rng = random.new(seed)
+  text = even_heats(names, heat_size, heat_size * each(1, 2), edit rng)
+  plan = Schedule.parse(names, penalties.size, text, one_rowed_heat(1, carried))
+  check_rules(plan, penalties)
+  lanes = fair_draw(plan, penalties, shuffle_limit: 3)
+  expect spread_of(plan, penalties, (heat, entry) => lanes[heat][entry])
+    <= carried.sorted()[names.size - 1] - carried.sorted()[0]
+}
+
 data Regatta { plan: Schedule, penalties: List<Milliseconds> }
 
 // Every crew races once in each round, against new opponents, on a seed's river.

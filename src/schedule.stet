@@ -329,6 +329,18 @@ pub fn Schedule.has_whole_cycles(self) -> Bool {
     and @heats.all(heat => heat.size == @crews.size)
 }
 
+// The heats all have the same number of crews, and the crews all have the same number of heats,
+// which is a multiple of that. So each crew could have each of that many lanes equally often.
+pub spec fn can_share_lanes(plan: Schedule) -> Bool {
+  plan.heats.first() is some(first)
+    and first.size > 0
+    and (every heat in plan.heats { heat.size == first.size })
+    and races_of(0, plan.heats) % first.size == 0
+    and every crew in 0..plan.crews.size { races_of(crew, plan.heats) == races_of(0, plan.heats) }
+}
+
+pub spec fn races_of(crew: Int, heats: [List<Int>]) -> Int { heats.count(heat => heat.has(crew)) }
+
 // Returns the crews that one row names. `keys` has the key of each crew's name, and `struck` those
 // of the names to pass over.
 fn entrants(row: [Text], keys: [Text], struck: Set<Text>, heat: i128) -> List<Int> {
