@@ -14,9 +14,9 @@
 4. A lane's penalty is the same however the crews are ordered.
 5. The same seed and inputs produce the same draw.
 6. No draw is made for a course with a lane that can't be rowed.
-7. When every racing crew is in every new heat, and the number of new heats is a multiple of the
-   number of those crews, the spread is no larger than they carried in, which is 0 if nothing was
-   rowed. That holds on a full course or with lanes spare, in whatever order a heat lists its crews.
+7. When every new heat has the same number of crews, K, and every racing crew is in the same number
+   of new heats, a multiple of K, the spread is no larger than they carried in, which is 0 if nothing
+   was rowed. That holds with lanes spare, after scratching, and in any order of rows or names.
 8. No one new heat can be redrawn to make the spread smaller.
 9. The printed tables show the draw, and the last line has its spread and the fairer rotation's.
 10. A rowed heat never changes, and what one run saves the next carries to the millisecond.

@@ -121,9 +121,9 @@ Here a heat is a new heat, and the spread is among the crews that are in one.
 - The spread is never worse than that of either simple rotation.
 - A rotation with no spread is itself the draw. If both have none, it's the one through all the
   lanes.
-- When every racing crew is in every heat, and the number of heats is a multiple of the number of
-  those crews, the spread is no larger than they carried in. Without `--rowed` that's 0, on a full
-  course or with lanes spare.
+- When every heat has the same number of crews, K, and every racing crew is in the same number of
+  heats, a multiple of K, the spread is no larger than they carried in. Without `--rowed` that's 0,
+  on a full course or with lanes spare. That such a draw is finished, and soon, is only tested.
 - No one heat can be redrawn to make the spread smaller. Redrawing several at once may do better.
 - A crew's total is its penalties in the record plus those of its new lanes. The spread is the
   largest total less the smallest.

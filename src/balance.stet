@@ -11,6 +11,7 @@ import ./draw { Draw }
 import ./fairness { Unfairness }
 import ./matching
 import ./schedule { Schedule }
+import ./sharing
 
 // The search is limited by work and not by time, so that every machine finds the same draw.
 const max_shuffles = 2000
@@ -58,8 +59,14 @@ pub fn fair_draw(
     found = refined(plan, penalties, draw.taking_turns(plan))
   }
 
-  if draw.spread(plan, penalties, found) <= to_beat { return found }
-  refined(plan, penalties, simple)
+  if draw.spread(plan, penalties, found) > to_beat { found = refined(plan, penalties, simple) }
+
+  // This would serve for whole cycles too, but it comes last so that a draw that's as fair stands.
+  if plan.has_even_heats() and draw.spread(plan, penalties, found) > fairness.spread(plan.carried) {
+    found = refined(plan, penalties, sharing.equal_shares(plan))
+  }
+
+  found
 }
 
 // No one heat can be drawn in another way that makes the spread smaller.

@@ -158,6 +158,13 @@ test "a draw that the search has already evened out stands" {
   expect fair_draw(plan, penalties) != draw.taking_turns(plan)
 }
 
+test "an evened-out draw also stands where the crews take turns to sit out" {
+  plan = Schedule.parse(["A", "B", "C", "D"], each(3, 4), "B,A,D\nA,C,B\nD,B,C\nA,D,C")
+  penalties: [Milliseconds] = [u32(700), 0, 2300, 160][..plan.lane_count]
+  expect fair_draw(plan, penalties) == search(plan, penalties, max_shuffles)
+  expect fair_draw(plan, penalties) != sharing.equal_shares(plan)
+}
+
 // One heat, in which crew "0" lost the first of `losses`, and so on.
 fn one_rowed_heat(heat: Int, losses: [u32]) -> Record {
   List.filled_by(losses.size, at => Row { heat, lane: at + 1, crew: "{at}", penalty: losses[at] })

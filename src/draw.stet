@@ -248,7 +248,7 @@ proof fn total_in_turns(
   penalty_at(entry, crews, draw[heats.size - 1], penalties)
 }
 
-proof fn penalty_at(entry: Int, crews: [Int], lanes: [Int], penalties: [u32]) {
+pub proof fn penalty_at(entry: Int, crews: [Int], lanes: [Int], penalties: [u32]) {
   require 0 <= entry < crews.size <= lanes.size, crews.all_distinct(crew => crew)
   claim penalty_of(crews[entry], crews, lanes, penalties) == (penalties.get(lanes[entry]) else 0)
 

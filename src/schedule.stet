@@ -329,6 +329,24 @@ pub fn Schedule.has_whole_cycles(self) -> Bool {
     and @heats.all(heat => heat.size == @crews.size)
 }
 
+pub fn Schedule.has_even_heats(self) -> Bool {
+  claim result == can_share_lanes(self)
+
+  first = @heats.first() else return false
+  var races = List.filled(@crews.size, 0)
+  for at, heat in @heats {
+    invariant races.size == @crews.size
+      and every crew, count in races { count == races_of(crew, @heats[..at]) }
+
+    for crew in heat { races[crew] += 1 }
+  }
+
+  first.size > 0
+    and @heats.all(heat => heat.size == first.size)
+    and races[0] % first.size == 0
+    and races.all(count => count == races[0])
+}
+
 // The heats all have the same number of crews, and the crews all have the same number of heats,
 // which is a multiple of that. So each crew could have each of that many lanes equally often.
 pub spec fn can_share_lanes(plan: Schedule) -> Bool {
