@@ -1072,6 +1072,22 @@ test "a bad --scratch is refused, and nothing is saved" with scenarios {
   })
 }
 
+// Returns a word as the program gets it from a terminal that sends Latin-1.
+fn in_latin_1(word: Str) -> Text {
+  system.decode_file_name(word.char_list().map(letter => u8(Int(letter))))
+}
+
+test "a name that isn't UTF-8 is refused, and scratches nobody" with scenarios {
+  with_tool(() => {
+    regatta = "--length 2000 --lanes 3 --heats 2 --seed 1 --save round1.csv"
+    expect run_command("{regatta} {in_latin_1("--crews Möwe,Avon,Cam --scratch Müwe")}")
+      == refused("--crews has a name that isn't UTF-8 text")
+    expect run_command("{regatta} --crews M\u{fffd}we,Avon,Cam --scratch {in_latin_1("Müwe")}")
+      == refused("--scratch has a name that isn't UTF-8 text")
+    expect read_file("round1.csv") is none
+  })
+}
+
 test "a schedule with only scratched crews is refused" with scenarios {
   with_tool(() => {
     write_file("rowed.csv", "heat,lane,crew,penalty\n1,1,A,0\n")
