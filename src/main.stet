@@ -99,6 +99,12 @@ fn run(options: Options) -> Output {
 }
 
 fn read_schedule(options: Options) -> Schedule {
+  // Bytes that aren't UTF-8 are all printed alike, so a name with one could pass for another.
+  claim if succeeds {
+    system.raw_name_bytes(options.crews).utf8() is not none
+      and if options.scratch is some(typed) { system.raw_name_bytes(typed).utf8() is not none }
+  }
+
   claim if succeeds {
     result.lane_count == options.lanes and schedule.counts_just_racers(result)
   }

@@ -1088,6 +1088,48 @@ test "a name that isn't UTF-8 is refused, and scratches nobody" with scenarios {
   })
 }
 
+// Letters of each length, and then bytes that are stray, cut short, too long or not a character's.
+const spellings: List<List<u8>> = [
+  ['o'],
+  [0xc3, 0xb6],
+  [0xc3, 0xbc],
+  [0xef, 0xbf, 0xbd],
+  [0xf0, 0x9f, 0x9a, 0xa3],
+  [0xf6],
+  [0xfc],
+  [0x80],
+  [0xe2, 0x82],
+  [0xc1, 0xaf],
+  [0xed, 0xa0, 0x80],
+  [0xf4, 0x90, 0x80, 0x80],
+]
+
+fn regatta_with(name: [u8]) -> Text {
+  "--length 20 --lanes 2 --heats 1 --seed 1 --crews A,{system.decode_file_name(name)}"
+}
+
+test "whatever bytes a name has, only that name scratches its crew" with scenarios {
+  with_tool(() => {
+    crew = concat(["M", spellings[each(0..spellings.size)], "we"])
+    for spelling in spellings {
+      name = concat(["M", spelling, "we"])
+      outcome = run_command("{regatta_with(crew)} --scratch {system.decode_file_name(name)}")
+      expect outcome.exit_code == if name == crew and crew.utf8() is not none { 0 } else { 2 }
+    }
+  })
+}
+
+test "whatever bytes a name has, it's saved as it was typed or else refused" with scenarios {
+  with_tool(() => {
+    // This last one is UTF-8, but for a character that otherwise stands for a stray byte.
+    all = spellings + [copy "\u{10fef6}".bytes]
+    crew = concat(["M", all[each(0..all.size)], "we"])
+    outcome = run_command("{regatta_with(crew)} --save round1.csv")
+    expect outcome.exit_code == if crew.utf8() is none { 2 } else { 0 }
+    if read_file("round1.csv") is some(saved) { expect saved.bytes.contains(crew) }
+  })
+}
+
 test "a schedule with only scratched crews is refused" with scenarios {
   with_tool(() => {
     write_file("rowed.csv", "heat,lane,crew,penalty\n1,1,A,0\n")
