@@ -25,6 +25,7 @@
 12. No scratched crew is given a lane, and every other crew races in just the heats that it was down
     for.
 13. The order of the names in `--scratch` makes no difference, even to a refusal.
+14. A crew is scratched only by its own name.
 
 ## Other rules
 - A penalty is the time lost to the fastest lane. So where crews race different numbers of heats, a

@@ -27,9 +27,9 @@ Build it with `stet build -o fairlanes`, and run it:
     Spread: 0.002 s (a simple rotation gives 2.604 s)
 
 `--length` is in whole meters, and `--speed` is a boat's speed in still water, 5 m/s by default. A
-`-` in the draw is an empty lane. It exits with 2 if the input is refused, and with 3 if the report
-or a record couldn't be written. If its reader stops early, as `head` does, it may end quietly with
-141.
+`-` in the draw is an empty lane. Names and files have to be in UTF-8. It exits with 2 if the input
+is refused, and with 3 if the report or a record couldn't be written. If its reader stops early, as
+`head` does, it may end quietly with 141.
 
 In a simple rotation, heat 1's crews take lanes 1, 2, 3 and so on, in the order that they're listed
 for the heat. Each later heat starts one lane further on, and wraps around. There are two: one goes
@@ -134,7 +134,8 @@ Which spellings count as the same name is only tested.
 - No scratched crew is in a new heat or has a line in the crew table. Every other crew has a line.
 - Every other crew races in just the heats that it was down for. With a schedule, the new heats are
   the rows that have anyone left, and both the rows and their crews keep their order.
-- No draw is made if a name in `--scratch` is blank, repeated or missing from `--crews`.
+- No draw is made if a name in `--scratch` is blank, repeated or missing from `--crews`, or if a name
+  in either isn't UTF-8.
 - The names scratch the same crews in any order. That a refusal's words are the same too is only
   tested.
 

@@ -124,7 +124,7 @@ fn read_schedule(options: Options) -> Schedule {
 
   claim if succeeds {
     any read_scratched(entered, typed) returned withdrawn {
-      entered == split_names(options.crews)
+      entered == split_names("--crews", options.crews)
         and typed == options.scratch
         and schedule.leaves_out(result, schedule.crew_names(entered), withdrawn)
         and if options.schedule is some(file) {
@@ -137,7 +137,7 @@ fn read_schedule(options: Options) -> Schedule {
     }
   }
 
-  names = split_names(options.crews)
+  names = split_names("--crews", options.crews)
   scratched = read_scratched(names, options.scratch)
 
   // The record is read against all the names, since a crew may have rowed before it withdrew.
@@ -163,17 +163,23 @@ fn read_schedule(options: Options) -> Schedule {
   }
 }
 
-fn split_names(typed: Str) -> List<Text> { typed.split(',').map(name => Text(name)) }
+// An argument comes with its stray bytes escaped, so this goes back to the bytes that were typed.
+fn split_names(option: Str, argument: Str) -> List<Text> {
+  bytes = system.raw_name_bytes(argument)
+  typed = bytes.utf8() else fail Refusal { message: "{option} has a name that isn't UTF-8 text" }
+  typed.split(',').map(name => Text(name))
+}
 
 fn read_scratched(names: [Text], option: Text?) -> List<Text> {
   claim if option is none { succeeds and result.is_empty() }
   claim if succeeds and option is some(given) {
-    result == scratch.named_crews(schedule.crew_names(names), split_names(given))
+    result == scratch.named_crews(schedule.crew_names(names), split_names("--scratch", given))
   }
 
   typed = option else return []
   crews = schedule.crew_names(names) catch e { fail Refusal { message: e.message() } }
-  scratch.named_crews(crews, split_names(typed)) catch e { fail Refusal { message: e.message() } }
+  withdrawn = split_names("--scratch", typed)
+  scratch.named_crews(crews, withdrawn) catch e { fail Refusal { message: e.message() } }
 }
 
 fn read_record(file: cli.File, names: [Text], through: LastHeat?) -> Record {

@@ -20,3 +20,9 @@ draw --crews "$(names 0 4999 1)" --scratch "$(names 0 4999 "!($stays)")" --sched
 cmp scratched by-hand
 cmp scratched.csv by-hand.csv
 [ "$(wc -l < scratched.csv)" -eq 1001 ]
+
+# A terminal that sends Latin-1 scratches nobody.
+status=0
+draw --crews "$(printf 'M\366we,Avon')" --scratch "$(printf 'M\374we')" --heats 1 2> error || status=$?
+[ "$status" -eq 2 ]
+grep -q "isn't UTF-8" error
