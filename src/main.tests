@@ -1227,3 +1227,40 @@ test "--scratch, in any order, gives what striking the names out by hand does" (
     }
   })
 }
+
+test "right-to-left names keep their columns, and match their crews when they're copied"
+    with scenarios {
+  with_tool(() => {
+    write_file("river.csv", "lane,distance,along\n1,0,0.3\n2,0,0.25\n3,0,0.18\n")
+    (a, b, c) = ("ירדן", "ירקון", "קישון")
+    expected = """
+      Lane  Time (s)  Penalty (s)
+         1   377.358        0.000
+         2   380.952        3.594
+         3   386.100        8.742
+
+      Heat  Lane 1  Lane 2  Lane 3
+         1  |{a}|    |{b}|   |{c}|
+
+      Crew   Total penalty (s)
+      |{a}|               0.000  luckiest
+      |{b}|              3.594
+      |{c}|              8.742  unluckiest
+
+      Spread: 8.742 s (a simple rotation gives 8.742 s)
+
+      """
+    regatta = "--length 2000 --lanes 3 --crews {a},{b},{c} --readings river.csv"
+    outcome = run_command("{regatta} --heats 1 --save round1.csv")
+    expect outcome == CommandResult { stdout: expected.replace("|", "\u{200e}") }
+    expect read_file("round1.csv")
+      == "heat,lane,crew,penalty\n1,1,{a},0.000\n1,2,{b},3.594\n1,3,{c},8.742\n"
+
+    copied = table_in(outcome.stdout, 2).map(row => copy row[0])
+    write_file("heats.csv", copied.join(","))
+    write_file("rowed.csv", "heat,lane,crew,penalty\n1,1,{copied[0]},2.5\n")
+    final = run_command("{regatta} --schedule heats.csv --rowed rowed.csv --scratch {copied[1]}")
+    expect table_in(final.stdout, 2).map(row => copy row[..2])
+      == [[copied[0], "2.500"], [copied[2], "0.000"]]
+  })
+}
