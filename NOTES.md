@@ -47,6 +47,9 @@
   characters, and can't contain a comma. A blank or repeated name is refused, and so is `-`, which
   stands for an empty lane. Letters that only look alike, such as a Latin and a Cyrillic A, still
   make different names.
+- Every cell keeps its column whether a viewer takes each line as left-to-right or goes by its first
+  letter. A report with no right-to-left name or Arabic digits has no direction marks, and a record
+  has none but those that were typed in `--crews`.
 - A schedule is refused if a heat has an unknown crew, a crew twice or more crews than lanes, if it
   has no heats, or if a crew is in no heat, rowed or new. Blank cells and rows are passed over. A
   refusal calls a heat by the number that the report would give it.

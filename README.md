@@ -36,6 +36,10 @@ for the heat. Each later heat starts one lane further on, and wraps around. Ther
 through all the lanes, and the other through just as many as the largest heat has crews. The last
 line gives the smaller of their spreads.
 
+In the tables, a right-to-left name has an invisible left-to-right mark (U+200E) on each side, so that
+it stays in its column in a browser. So does a name with Arabic digits. A name that's copied with its
+marks still matches its crew.
+
 ## Your own heats and readings
 With `--heats N`, every crew races in every heat. Otherwise, `--schedule` names a CSV file with a
 row of crews for each heat, and no header.
@@ -165,6 +169,8 @@ These are about a record's rows. Writing them as CSV and reading them back is on
 **The report**
 - The tables show each lane's time and penalty, each racing crew in its own lane and no other, and a
   `-` in just the empty lanes.
+- Direction marks are all that's added to a table for right-to-left names. Where they go, and that the
+  cells then keep their columns, is only tested.
 - The crew table shows each crew's total, and with `--rowed` what it carries. It marks the luckiest,
   the unluckiest and those not racing.
 - No two crews' names are printed as the same text, and none as a `-` or an empty cell. That names

@@ -1,5 +1,6 @@
 // Lays out what the organizer reads.
 import unicode
+import ./columns
 import ./course { Milliseconds }
 import ./draw { Draw }
 import ./fairness
@@ -24,7 +25,7 @@ pub fn render(
   claim result
     == unicode.format_table(lane_rows(times, penalties), [:right, :right, :right])
       + "\n"
-      + unicode.format_table(heat_rows(plan, lanes), [:right])
+      + columns.format(heat_rows(plan, lanes), [:right])
       + "\n"
       + crew_table(plan, penalties, lanes, shows_carried)
       + "\nSpread: "
@@ -42,7 +43,7 @@ pub fn render(
   rotation_spread = draw.spread(plan, penalties, draw.best_rotation(plan, penalties))
   sections = [
     lane_table(times, penalties),
-    unicode.format_table(heat_rows(plan, lanes), [:right]),
+    columns.format(heat_rows(plan, lanes), [:right]),
     crew_table(plan, penalties, lanes, shows_carried),
     "Spread: {seconds(spread)} s (a simple rotation gives {seconds(rotation_spread)} s)\n",
   ]
@@ -120,14 +121,14 @@ spec fn shows_heat(row: [Text], plan: Schedule, heat: Int, lanes: [Int]) -> Bool
 fn crew_table(plan: Schedule, penalties: [Milliseconds], lanes: Draw, shows_carried: Bool) -> Text {
   claim result
     == if shows_carried {
-      unicode.format_table(crew_rows(plan, penalties, lanes, true), [:left, :right, :right])
+      columns.format(crew_rows(plan, penalties, lanes, true), [:left, :right, :right])
     } else {
-      unicode.format_table(crew_rows(plan, penalties, lanes, false), [:left, :right])
+      columns.format(crew_rows(plan, penalties, lanes, false), [:left, :right])
     }
 
   rows = crew_rows(plan, penalties, lanes, shows_carried)
-  if shows_carried { return unicode.format_table(rows, [:left, :right, :right]) }
-  unicode.format_table(rows, [:left, :right])
+  if shows_carried { return columns.format(rows, [:left, :right, :right]) }
+  columns.format(rows, [:left, :right])
 }
 
 fn crew_rows(plan: Schedule, penalties: [Milliseconds], lanes: Draw, shows_carried: Bool) -> Rows {
