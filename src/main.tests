@@ -1264,3 +1264,141 @@ test "right-to-left names keep their columns, and match their crews when they're
       == [[copied[0], "2.500"], [copied[2], "0.000"]]
   })
 }
+
+const three_heats = "--length 2000 --lanes 3 --crews Avon,Cam,Dee --heats 3 --readings river.csv"
+
+test "blank rows in the readings are passed over, before the header too" with scenarios {
+  with_tool(() => {
+    write_file(
+      "river.csv",
+      ",,\r\nlane,distance,along\r\n1,0,0.3\r\n,,\r\n2,0,0.25\r\n , ,\r\n3,0,0.18\r\n,,\r\n",
+    )
+    expected = """
+      Lane  Time (s)  Penalty (s)
+         1   377.358        0.000
+         2   380.952        3.594
+         3   386.100        8.742
+
+      Heat  Lane 1  Lane 2  Lane 3
+         1  Avon    Cam     Dee
+         2  Dee     Avon    Cam
+         3  Cam     Dee     Avon
+
+      Crew  Total penalty (s)
+      Avon             12.336
+      Cam              12.336
+      Dee              12.336
+
+      Spread: 0.000 s (a simple rotation gives 0.000 s)
+
+      """
+    expect run_command(three_heats) == CommandResult { stdout: expected }
+  })
+}
+
+test "blank cells under no column's name are passed over" with scenarios {
+  with_tool(() => {
+    write_file(
+      "river.csv",
+      ",lane,distance,,along,\n,1,0,,0.1,\n,1,2000,,0.4,\n,,,,,\n,3,0,,0.2,,\n",
+    )
+    expected = """
+      Lane  Time (s)  Penalty (s)
+         1   381.056        0.000
+         2   382.801        1.745
+         3   384.615        3.559
+
+      Heat  Lane 1  Lane 2  Lane 3
+         1  Avon    Cam     Dee
+         2  Dee     Avon    Cam
+         3  Cam     Dee     Avon
+
+      Crew  Total penalty (s)
+      Avon              5.304
+      Cam               5.304
+      Dee               5.304
+
+      Spread: 0.000 s (a simple rotation gives 0.000 s)
+
+      """
+    expect run_command(three_heats) == CommandResult { stdout: expected }
+  })
+}
+
+test "a reading that stops before its across cell has no cross current" with scenarios {
+  with_tool(() => {
+    write_file("river.csv", "lane,distance,along,across\n1,0,0.3\n2,0,0.3,0.6\n3,0,0.2,\n")
+    expected = """
+      Lane  Time (s)  Penalty (s)
+         1   377.358        0.000
+         2   379.949        2.591
+         3   384.615        7.257
+
+      Heat  Lane 1  Lane 2  Lane 3
+         1  Avon    Cam     Dee
+         2  Dee     Avon    Cam
+         3  Cam     Dee     Avon
+
+      Crew  Total penalty (s)
+      Avon              9.848
+      Cam               9.848
+      Dee               9.848
+
+      Spread: 0.000 s (a simple rotation gives 0.000 s)
+
+      """
+    expect run_command(three_heats) == CommandResult { stdout: expected }
+  })
+}
+
+test "readings that lack a cell or have a stray one are refused, by a line that counts blank rows"
+    with scenarios {
+  with_tool(() => {
+    (text, reason) = each(
+      (
+        "lane,distance,along\n1,0,0.3\n,,\n3,0\n",
+        "along: is empty, but must be a number, on line 4",
+      ),
+      (
+        "lane,distance,along,\n1,0,0.3,\n3,0,0,18\n",
+        `"18" is in a column that has no name, on line 3`,
+      ),
+      ("lane,distance,along\n,,\n,,\n", "there are no readings"),
+      (",,\n\nlane,distance,along,Lane\n1,0,0,1\n", "two columns have the same name, on line 3"),
+      (
+        ",,\nlane;distance;along\n1;0;0,3\n",
+        `the column "lane;distance;along" isn't lane, distance, along or across`,
+      ),
+    )
+    write_file("river.csv", text)
+    expect run_command(three_heats) == refused("river.csv: {reason}")
+  })
+}
+
+test "a later round's readings may end in a blank row" with scenarios {
+  with_tool(() => {
+    write_file("river.csv", "lane,distance,along\n1,0,0.3\n2,0,0.25\n3,0,0.18\n,,\n")
+    write_file("final.csv", "Dee,Cam\n")
+    write_file("round1.csv", "heat,lane,crew,penalty\n1,1,Avon,0.000\n1,2,Cam,3.594\n")
+    expected = """
+      Lane  Time (s)  Penalty (s)
+         1   377.358        0.000
+         2   380.952        3.594
+         3   386.100        8.742
+
+      Heat  Lane 1  Lane 2  Lane 3
+         2  Cam     Dee     -
+
+      Crew  Carried (s)  Total penalty (s)
+      Avon        0.000              0.000  not racing
+      Cam         3.594              3.594
+      Dee         0.000              3.594
+
+      Spread: 0.000 s (a simple rotation gives 0.000 s)
+
+      """
+    regatta = "--length 2000 --lanes 3 --crews Avon,Cam,Dee --schedule final.csv"
+    expect run_command("{regatta} --readings river.csv --rowed round1.csv")
+      == CommandResult { stdout: expected }
+  })
+}
