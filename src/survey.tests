@@ -1,3 +1,5 @@
+import random
+
 const measured = """
   lane,distance,along,across
   4,100,3,
@@ -51,4 +53,69 @@ test "damaged readings are read or refused, with no panic" (position: u16, new_b
 
 test "the current changes evenly between readings whose gap is too large for a float" {
   expect current_in("lane,distance,along\n1,-1e308,0\n1,1e308,-20", 1, 0.0) == (-10.0, 0.0)
+}
+
+// What a schedule or a record takes for a blank cell, as it's written in the file.
+const blanks: List<Text> = ["", "", " ", "\t", "\u{a0}", "\u{200b}", `""`, `" "`]
+
+fn blank(edit rng: random.Rng) -> Text { blanks[rng.below(blanks.size)] }
+
+// Writes the rows with blank rows and unnamed columns anywhere among them, and with any number of
+// blank cells at the end of each. Also returns the line that the last of them is on.
+fn as_spreadsheet(rows: [List<Text>], seed: u64) -> (Text, Int) {
+  var rng = random.new(seed), lines = List<Text>(), last_line = 0
+  gaps = List.filled_by(5, _ => rng.below(3) / 2)
+  for row in rows + [[]] {
+    for _ in 0..rng.below(3) {
+      lines.push(List.filled_by(rng.below(9), _ => blank(edit rng)).join(","))
+    }
+
+    var cells = List<Text>()
+    for column, cell in row {
+      for _ in 0..gaps[column] { cells.push(blank(edit rng)) }
+      cells.push(cell)
+    }
+
+    if row.size == 4 {
+      for _ in 0..rng.below(3) { cells.push(blank(edit rng)) }
+    }
+
+    lines.push(cells.join(","))
+    if not row.is_empty() { last_line = lines.size }
+  }
+
+  (lines.join(if rng.below(2) == 0 { "\n" } else { "\r\n" }), last_line)
+}
+
+test "blank rows and unnamed empty columns change no reading, and hide no mistake" (
+  currents: [(i8, i8?); 4],
+  seed: u64,
+) {
+  var rows: List<List<Text>> = [["lane", "distance", "along", "across"]]
+  var neat = "lane,distance,along,across\n"
+  for at, (along, across) in currents {
+    var row: List<Text> = ["{at % 2 + 1}", "{at}", "{along}"]
+    neat.add("{row.join(",")},{across else 0}\n")
+    if across is some(current) { row.push("{current}") }
+    rows.push(row)
+  }
+
+  expect Survey.parse(as_spreadsheet(rows, seed).0) == Survey.parse(neat)
+
+  for mistake in [",9,1", "1,,1", "1,9", "1,9,,1", ",,,1", "1,9,1,1,1"] {
+    (text, line) = as_spreadsheet(rows + [mistake.split(',').map(cell => Text(cell))], seed)
+    expect refusal_of(text).ends_with(", on line {line}")
+  }
+}
+
+fn refusal_of(text: Str) -> Text {
+  _ = Survey.parse(text) catch e {
+    return match e {
+      SurveyError(problem) => problem.message()
+      csv.ParseError(problem) => "{problem}"
+      csv.RecordError(problem) => "{problem}"
+    }
+  }
+
+  "none"
 }
