@@ -26,6 +26,7 @@
     for.
 13. The order of the names in `--scratch` makes no difference, even to a refusal.
 14. A crew is scratched only by its own name.
+15. Blank rows and unnamed empty columns in the readings never change a report.
 
 ## Other rules
 - A penalty is the time lost to the fastest lane. So where crews race different numbers of heats, a
@@ -68,8 +69,10 @@
   of a record.
 - A saved record spells the rowed heats' crews as in `--crews` too, and its lines end in LF. Names
   are written as they are, so a spreadsheet may take one that begins with `=` for a formula.
-- Readings are refused if there are none, if a column is unknown, or if two are at the same point.
-  Those beyond the course's ends or its last lane are accepted, so one survey serves a smaller course.
+- Readings are refused if there are none, if a column is unknown or repeated, if a row lacks its lane,
+  distance or `along`, if a cell under no column's name is filled, or if two are at the same point. A
+  refusal's line number counts the blank rows. Readings beyond the course's ends or its last lane are
+  accepted, so one survey serves a smaller course.
 - There's no limit on length, lanes, crews or heats but time and memory. Every meter of a lane is
   worked out before it's refused as too slow, so an absurd length can run for hours. A run that
   exhausts memory exits with 102.

@@ -53,6 +53,9 @@ row of crews for each heat, and no header.
 | `along` | the current toward the finish, in m/s. It's negative if crews row against it |
 | `across` | the cross current toward the higher lanes, in m/s. It's 0 if it's blank or left out |
 
+Blank rows are passed over, before the header too, and so are blank cells under no column's name. A
+row may stop before its `across` cell.
+
 The current is taken to change evenly between readings, and between measured lanes. Past the last
 reading or the last measured lane, it stays the same.
 
@@ -183,7 +186,8 @@ These are about a record's rows. Writing them as CSV and reading them back is on
   numbers.
 
 ## What's only tested
-- Reading the options, the crews' names and the three kinds of file.
+- Reading the options, the crews' names and the three kinds of file. That includes that blank rows
+  and unnamed empty columns in the readings change nothing.
 - That `--scratch` gives the very report and new rows that striking the names out by hand does, and
   that a run with no heat left is refused.
 - That a saved record is in order, has one row for each crew in each heat, and reads back exactly.

@@ -2,7 +2,7 @@
 import csv
 import unicode
 import ./course { Milliseconds }
-import ./schedule { name_key }
+import ./schedule { is_blank, name_key }
 
 // One crew in one heat. Heats and lanes count from 1, as they do in the file.
 pub data Row { heat: Int, lane: Int, crew: Text, penalty: Milliseconds }
@@ -123,8 +123,6 @@ fn cell_in(column: Str, header: [Text], cells: [Text]) -> Text {
   at = header.find_where(name => name == column) else panic("the header has every column")
   if at < cells.size { unicode.trim(cells[at]) } else { "" }
 }
-
-fn is_blank(cell: Str) -> Bool { name_key(cell) == name_key("") }
 
 fn read_number(row: Int, column: Str, cell: Str) -> Int {
   if cell.to_int() is some(number) and number >= 1 { return number }

@@ -96,3 +96,8 @@ test "a dropped heat still has to be well formed" {
   row = each("2,1,Avon,0", "2,2,wye,0", "2,0,Avon,0", "2,2,Avon,-1")
   expect parse(crews, "heat,lane,crew,penalty\n2,1,Wye,0\n{row}", through: 1) fails RecordError(_)
 }
+
+test "a cell with just a tab is blank, as it is in a schedule" {
+  expect parse(["A"], "heat,lane,crew,penalty,\t\n\t,,\n1,1,A,0,\t")
+    == [Row { heat: 1, lane: 1, crew: "A", penalty: 0 }]
+}

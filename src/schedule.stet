@@ -411,6 +411,12 @@ pub fn name_key(name: Str) -> Text {
   as_read(unicode.format_table([[name]], []))
 }
 
+// Whether a cell has nothing but white space and invisible characters.
+pub fn is_blank(cell: Str) -> Bool {
+  // Most cells have a digit, which is far quicker to find than a key.
+  not cell.bytes.any(byte => byte.is_digit()) and name_key(unicode.trim(cell)) == name_key("")
+}
+
 // Leaves out what a reader doesn't see or doesn't count: invisible characters, spacing and case.
 fn as_read(text: Str) -> Text {
   var visible = ""

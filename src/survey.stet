@@ -1,6 +1,7 @@
 // A current that was measured at some points, and is interpolated between them.
 import csv
 import ./layout
+import ./schedule { is_blank }
 import ./vector { Vector }
 
 type Finite = F64 where it.is_finite(), "has to be a finite number"
@@ -18,12 +19,17 @@ data Profile { across: F64, samples: List<Sample> }
 // The profiles are in order of their lanes. There's at least one.
 pub type Survey { profiles: List<Profile> }
 
-pub type SurveyError = no_readings | unknown_column(Text) | repeated(lane: Int, distance: F64)
+pub type SurveyError =
+  | no_readings
+  | unknown_column(Text)
+  | stray_cell(line: Int, cell: Text)
+  | repeated(lane: Int, distance: F64)
 
 pub fn SurveyError.message(self) -> Text {
   match self {
     :no_readings => "there are no readings"
     :unknown_column(name) => "the column \"{name}\" isn't lane, distance, along or across"
+    :stray_cell(line, cell) => "\"{cell}\" is in a column that has no name, on line {line}"
     :repeated(lane, distance) => "lane {lane} has two readings at {distance} m"
   }
 }
@@ -31,15 +37,7 @@ pub fn SurveyError.message(self) -> Text {
 // Reads CSV with the columns lane, distance, along and optionally across, with rows in any order.
 pub fn Survey.parse(text: Str) -> Survey {
   options = csv.RecordOptions { allow_missing: ["across"], trim_cells: true }
-  var reader = csv.named_reader(text, ','), readings = List<Reading>()
-  reader.rename_columns(name => name.trim().lower_ascii())
-
-  // Otherwise a misspelled `across` would be taken for no cross current.
-  known = csv.column_names<Reading>()
-  for name in reader.names {
-    if not known.has(name) { fail SurveyError.unknown_column(name) }
-  }
-
+  var reader = csv.named_reader(tidied(text), ','), readings = List<Reading>()
   while reader.next() { readings.push(reader.decode<Reading>(options)) }
   if readings.is_empty() { fail SurveyError.no_readings }
 
@@ -47,6 +45,49 @@ pub fn Survey.parse(text: Str) -> Survey {
   var profiles = List<Profile>()
   for in_lane in readings.chunks_by(reading => reading.lane) { profiles.push(profile(in_lane)) }
   Survey { profiles }
+}
+
+// Returns the file without the blank rows and unnamed columns that a spreadsheet may add, and with
+// a cell in each row for each name. Every row stays on its own line, for a refusal to give.
+fn tidied(text: Str) -> Text {
+  var reader = csv.reader(text, ','), header = List<Text>(), tidy = "", line = 1
+  while reader.next() {
+    var row = copy reader.row
+    if row.all(cell => is_blank(cell)) { continue }
+    if header.is_empty() {
+      header = column_names(row)
+      row = copy header
+    }
+
+    row.grow_to(header.size, "")
+    var named = List<Text>()
+    for column, cell in row {
+      if header.get(column) is some(name) and name != "" {
+        named.push(cell)
+      } else if not is_blank(cell) {
+        fail SurveyError.stray_cell(reader.line, cell)
+      }
+    }
+
+    tidy.add("\n".repeat(reader.line - line))
+    csv.add_exact_row(edit tidy, named, ',')
+    line = reader.line + 1 + named.sum(cell => cell.count("\n"))
+  }
+
+  tidy
+}
+
+// Returns "" for a column that has no name.
+fn column_names(cells: [Text]) -> List<Text> {
+  names = cells.map(cell => if is_blank(cell) { "" } else { cell.trim().lower_ascii() })
+
+  // Otherwise a misspelled `across` would be taken for no cross current.
+  known = csv.column_names<Reading>()
+  for name in names {
+    if name != "" and not known.has(name) { fail SurveyError.unknown_column(name) }
+  }
+
+  names
 }
 
 // Takes one lane's readings, in order of distance.

@@ -119,3 +119,8 @@ fn refusal_of(text: Str) -> Text {
 
   "none"
 }
+
+test "a refusal's line counts the line breaks inside cells" {
+  expect refusal_of("\"lane\n\",distance,along,\n\"\n\",\n1,0,1,\"\n\"\n2,0")
+    == "along: is empty, but must be a number, on line 7"
+}
