@@ -1,9 +1,9 @@
 # Notes
 
 ## Open questions
-- **Should a scratched crew's rowed heats stay in a saved record?** The ticket has the record come out
-  as if the name were struck out by hand, but a rowed heat never changes (rule 10). So its rowed rows
-  are kept, and new heats are numbered on from the highest rowed heat, even one that it rowed alone.
+- **Are two names the same if they differ only in a character that can't be printed?** The report
+  shows each control character as U+FFFD, and a name that's copied from it has to match. So such names
+  count as one: both can't be entered, and either scratches the crew (rule 14).
 
 ## Rules that must always hold
 1. In every heat, each racing crew gets exactly one lane, and no lane gets two crews.

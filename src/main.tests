@@ -1088,6 +1088,31 @@ test "a name that isn't UTF-8 is refused, and scratches nobody" with scenarios {
   })
 }
 
+test "names that differ only in an accented letter are scratched apart" with scenarios {
+  with_tool(() => {
+    write_file("river.csv", "lane,distance,along\n1,0,0.3\n2,0,0.25\n3,0,0.18\n")
+    expected = """
+      Lane  Time (s)  Penalty (s)
+         1   377.358        0.000
+         2   380.952        3.594
+         3   386.100        8.742
+
+      Heat  Lane 1  Lane 2  Lane 3
+         1  Möwe    Avon    -
+         2  Avon    Möwe    -
+
+      Crew  Total penalty (s)
+      Möwe              3.594
+      Avon              3.594
+
+      Spread: 0.000 s (a simple rotation gives 0.000 s)
+
+      """
+    regatta = "--length 2000 --lanes 3 --crews Möwe,Müwe,Avon --heats 2 --readings river.csv"
+    expect run_command("{regatta} --scratch Müwe") == CommandResult { stdout: expected }
+  })
+}
+
 // Letters of each length, and then bytes that are stray, cut short, too long or not a character's.
 const spellings: List<List<u8>> = [
   ['o'],
