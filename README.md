@@ -83,11 +83,14 @@ record has the rowed heats too, so each round needs just the last one's file.
     ./fairlanes --length 2000 --lanes 4 --crews $crews --schedule final.csv --seed 3 \
       --rowed round1.csv
 
-`--crews` is still the whole entry list, and `--heats` or `--schedule` gives just the new heats.
-They're numbered on from the highest rowed heat, and the simple rotations go by those numbers, so
-heat 3 starts two lanes on. The crew table gains a `Carried (s)` column. A crew that's in no new
-heat is marked `not racing`, and counts toward no spread. A round is drawn without regard to later
-ones, so rounds that are known in advance can come out fairer if they're drawn together.
+`--crews` has every crew that has rowed or is in a new heat. A crew with a bye joins `--crews` in the
+round that it first races, carrying 0. Before that it's refused, in case it was left out by mistake.
+
+`--heats` or `--schedule` gives just the new heats. They're numbered on from the highest rowed heat,
+and the simple rotations go by those numbers, so heat 3 starts two lanes on. The crew table gains a
+`Carried (s)` column. A crew that's in no new heat is marked `not racing`, and counts toward no
+spread. A round is drawn without regard to later ones, so rounds that are known in advance can come
+out fairer if they're drawn together.
 
 If the river changes partway through a draw, `--through N` says that only the record's heats up to N
 were rowed. Later ones are dropped, and their crews needn't be in `--crews`.

@@ -852,6 +852,19 @@ test "a crew that's only in dropped heats has to be in a new one" with scenarios
   })
 }
 
+test "a crew with a bye joins --crews in the round that it first races, carrying 0" with scenarios {
+  with_tool(() => {
+    regatta = "--length 2000 --lanes 3 --seed 2 --schedule heats.csv"
+    write_file("heats.csv", "Avon,Cam\n")
+    expect run_command("{regatta} --crews Avon,Cam,Dee") == refused(`"Dee" isn't in any heat`)
+    expect run_command("{regatta} --crews Avon,Cam --save round1.csv").exit_code == 0
+
+    write_file("heats.csv", "Cam,Dee\n")
+    final = run_command("{regatta} --crews Avon,Cam,Dee --rowed round1.csv")
+    expect table_in(final.stdout, 2)[2][..2] == ["Dee", "0.000"]
+  })
+}
+
 // Returns a record's lines for the heats in a report.
 fn record_lines(output: Str) -> Text {
   lanes = table_in(output, 0)
