@@ -24,8 +24,6 @@ fn pieces(rows: [List<Text>], alignments: [unicode.Align]) -> List<Text> {
     invariant done.join("") + rest == whole
 
     for cell in row {
-      invariant done.join("") + rest == whole
-
       if not is_right_to_left(cell) { continue }
 
       // All the earlier right-to-left text has been cut off, so the first match is this cell.

@@ -150,14 +150,9 @@ proof fn slots_are_distinct(
   last = heats.size - 1
   slots_are_distinct(crew, heats[..last], cycles, lanes, width, races)
   entry = crews.find(crew) else return
-  slot_parts(cycles[last][entry].number, lanes[last][entry], width, races)
   prove every heat in 0..last {
     if heats[heat].find(crew) is some(rival) {
       slot_at(heat, rival, cycles, lanes, width) != slot_at(last, entry, cycles, lanes, width)
-    }
-  } by {
-    if heats[heat].find(crew) is some(rival) {
-      slot_parts(cycles[heat][rival].number, lanes[heat][rival], width, races)
     }
   }
 }
@@ -199,5 +194,4 @@ proof fn any_order(slots: [Int], width: Int, penalties: [u32]) {
   pigeonhole_in_range(slots, slot => slot, 0, slots.size)
   at = slots.find(slots.size - 1) else return
   any_order(slots.without(at), width, penalties)
-  sum_without(slots, at, slot => slot_cost(slot, width, penalties))
 }
