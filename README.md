@@ -36,9 +36,10 @@ for the heat. Each later heat starts one lane further on, and wraps around. Ther
 through all the lanes, and the other through just as many as the largest heat has crews. The last
 line gives the smaller of their spreads.
 
-In the tables, a right-to-left name has an invisible left-to-right mark (U+200E) on each side, so that
-it stays in its column in a browser. So does a name with Arabic digits. A name that's copied with its
-marks still matches its crew.
+In the tables, a right-to-left name has an invisible left-to-right mark (U+200E) on each side, and so
+does a name with Arabic digits. No other cell is marked. The marks keep every cell in its column,
+whether a viewer such as a browser takes each line as left-to-right or goes by its first letter. A
+name that's copied with its marks still matches its crew.
 
 ## Your own heats and readings
 With `--heats N`, every crew races in every heat. Otherwise, `--schedule` names a CSV file with a
