@@ -32,6 +32,23 @@ test "a number that's out of range is refused" with scenarios {
   })
 }
 
+test "of several mistakes, the same one is always reported" with scenarios {
+  with_tool(() => {
+    write_file("bad.csv", "\"")
+    same_name = `two crews are called "a"`
+    (options, reason) = each(
+      ("--crews A,a --schedule lost.csv", "lost.csv: no such file or folder"),
+      ("--crews A,a --schedule bad.csv", same_name),
+      ("--crews A,a --schedule lost.csv --scratch C", same_name),
+      ("--crews A,a --schedule lost.csv --rowed bad.csv", same_name),
+      ("--crews A,B --schedule lost.csv --rowed bad.csv --scratch ,", "--scratch has a blank name"),
+      ("--crews A,B --schedule lost.csv --rowed gone.csv", "gone.csv: no such file or folder"),
+      ("--crews A,B --schedule bad.csv", "bad.csv: a quote isn't closed, on line 1"),
+    )
+    expect run_command("--length 500 --lanes 2 --readings none.csv {options}") == refused(reason)
+  })
+}
+
 test "crews that can't be drawn are refused" with scenarios {
   with_tool(() => {
     regatta = "--length 500 --lanes 2 --heats 2 --seed 7"
@@ -55,6 +72,18 @@ test "a name that would be printed like another, a dash or nothing is refused" w
     outcome = run_command("--length 500 --lanes 3 --heats 2 --seed 7 --crews {crews}")
     expect outcome.exit_code == 2 and outcome.stdout == ""
     expect outcome.stderr.contains(reason)
+  })
+}
+
+test "names that differ only in a control character are one name" with scenarios {
+  with_tool(() => {
+    regatta = "--length 2000 --lanes 3 --heats 1 --seed 1"
+    outcome = run_command("{regatta} --crews A\u{1}B,A\u{2}B")
+    expect outcome.exit_code == 2 and outcome.stdout == ""
+    expect outcome.stderr.contains("two crews are called")
+
+    expect run_command("{regatta} --crews A\u{1}B,Cam --scratch A\u{2}B")
+      == run_command("{regatta} --crews Cam")
   })
 }
 
@@ -214,6 +243,33 @@ test "measured readings set the lanes' times" with scenarios {
   })
 }
 
+test "readings may be in any order, and lie beyond the course" with scenarios {
+  with_tool(() => {
+    write_file(
+      "river.csv",
+      "Along,Across,Lane,Distance\n-0.6,0,4,600\n-0.9,-0.5,4,0\n-0.8,0.3,1,1500\n-0.4,0,1,-100\n",
+    )
+    expected = """
+      Lane  Time (s)  Penalty (s)
+         1   339.453        0.000
+         2   344.598        5.145
+
+      Heat  Lane 1  Lane 2
+         1  Avon    Cam
+         2  Cam     Avon
+
+      Crew  Total penalty (s)
+      Avon              5.145
+      Cam               5.145
+
+      Spread: 0.000 s (a simple rotation gives 0.000 s)
+
+      """
+    regatta = "--length 1000 --lanes 2 --crews Avon,Cam --heats 2 --speed 3.5"
+    expect run_command("{regatta} --readings river.csv") == CommandResult { stdout: expected }
+  })
+}
+
 test "the current comes from readings or a seed, and not both" with scenarios {
   with_tool(() => {
     source = each("", " --seed 1 --readings river.csv")
@@ -270,6 +326,14 @@ test "a reading that's too strong blocks its lane, even between two half meters"
     write_file("river.csv", "lane,distance,along\n1,0,0\n{lane_2}\n")
     expect run_command("{two_crews} --readings river.csv")
       == refused("lane 2 can't be rowed: at 100 m, the current is too strong for the boat")
+  })
+}
+
+test "a reading that's too strong blocks a lane between two that can be rowed" with scenarios {
+  with_tool(() => {
+    write_file("river.csv", "lane,distance,along\n1,0,0\n2,700,0\n2,700.25,-6\n2,700.5,0\n3,0,0\n")
+    expect run_command("--length 2000 --lanes 3 --crews Avon,Cam --heats 1 --readings river.csv")
+      == refused("lane 2 can't be rowed: at 700 m, the current is too strong for the boat")
   })
 }
 
@@ -520,6 +584,96 @@ test "two heats that alternate for six rounds give each crew each lane once" wit
   })
 }
 
+test "whole cycles that the search leaves uneven are drawn by taking turns" with scenarios {
+  with_tool(() => {
+    write_file(
+      "heats.csv",
+      "Fal,Avon,Cam,Dee,Exe\nCam,Exe,Dee,Fal,Avon\nCam,Fal,Dee,Avon,Exe\n"
+        + "Avon,Fal,Exe,Dee,Cam\nAvon,Dee,Cam,Exe,Fal\n",
+    )
+    rows = "1,0,0.25\n2,0,0.44\n3,0,0.18\n4,0,0.33\n5,0,0.4\n6,0,0.14\n"
+    write_file("river.csv", "lane,distance,along\n{rows}")
+    expected = """
+      Lane  Time (s)  Penalty (s)
+         1   380.952       13.305
+         2   367.647        0.000
+         3   386.100       18.453
+         4   375.235        7.588
+         5   370.370        2.723
+         6   389.105       21.458
+
+      Heat  Lane 1  Lane 2  Lane 3  Lane 4  Lane 5  Lane 6
+         1  Avon    Cam     Dee     Exe     Fal     -
+         2  Fal     Avon    Cam     Dee     Exe     -
+         3  Exe     Fal     Avon    Cam     Dee     -
+         4  Dee     Exe     Fal     Avon    Cam     -
+         5  Cam     Dee     Exe     Fal     Avon    -
+
+      Crew  Total penalty (s)
+      Avon             42.069
+      Cam              42.069
+      Dee              42.069
+      Exe              42.069
+      Fal              42.069
+
+      Spread: 0.000 s (a simple rotation gives 11.147 s)
+
+      """
+    regatta = "--length 2000 --lanes 6 --crews Avon,Cam,Dee,Exe,Fal --schedule heats.csv"
+    expect run_command("{regatta} --readings river.csv") == CommandResult { stdout: expected }
+  })
+}
+
+test "other even heats that the search leaves uneven are drawn in equal shares" with scenarios {
+  with_tool(() => {
+    write_file("heats.csv", "A,B,C,D,E,F\nG,H,I,J,K,L\n".repeat(6))
+    rows = "1,0,0.35\n2,0,0.38\n3,0,0.18\n4,0,0.33\n5,0,0.16\n6,0,0.12\n"
+    write_file("river.csv", "lane,distance,along\n{rows}")
+    expected = """
+      Lane  Time (s)  Penalty (s)
+         1   373.832        2.085
+         2   371.747        0.000
+         3   386.100       14.353
+         4   375.235        3.488
+         5   387.597       15.850
+         6   390.625       18.878
+
+      Heat  Lane 1  Lane 2  Lane 3  Lane 4  Lane 5  Lane 6
+         1  C       F       A       E       D       B
+         2  I       L       G       K       J       H
+         3  F       D       E       B       C       A
+         4  L       J       K       H       I       G
+         5  B       E       D       F       A       C
+         6  H       K       J       L       G       I
+         7  D       A       F       C       B       E
+         8  J       G       L       I       H       K
+         9  E       C       B       A       F       D
+        10  K       I       H       G       L       J
+        11  A       B       C       D       E       F
+        12  G       H       I       J       K       L
+
+      Crew  Total penalty (s)
+      A                54.654
+      B                54.654
+      C                54.654
+      D                54.654
+      E                54.654
+      F                54.654
+      G                54.654
+      H                54.654
+      I                54.654
+      J                54.654
+      K                54.654
+      L                54.654
+
+      Spread: 0.000 s (a simple rotation gives 19.844 s)
+
+      """
+    regatta = "--length 2000 --lanes 6 --crews A,B,C,D,E,F,G,H,I,J,K,L --schedule heats.csv"
+    expect run_command("{regatta} --readings river.csv") == CommandResult { stdout: expected }
+  })
+}
+
 const six_crews = "--length 2000 --lanes 4 --crews Avon,Cam,Dee,Exe,Fal,Ouse"
 const first_round = "{six_crews} --schedule heats.csv --readings morning.csv"
 
@@ -759,6 +913,16 @@ test "a bad record is refused, and nothing is saved" with scenarios {
     )
     expect run_command(command) == refused("rowed.csv: row 4: heat 1 has lane 1 twice")
     expect read_file("next.csv") is none
+  })
+}
+
+test "a record with a decimal comma is refused, by a row that counts blank rows" with scenarios {
+  with_tool(() => {
+    write_file("river.csv", "lane,distance,along\n1,0,0.3\n2,0,0.25\n3,0,0.18\n")
+    write_file("round1.csv", "heat,lane,crew,penalty\n1,1,Avon,0\n,,,\n1,2,Cam,3,594\n")
+    regatta = "--length 2000 --lanes 3 --crews Avon,Cam --heats 1 --readings river.csv"
+    expect run_command("{regatta} --rowed round1.csv")
+      == refused(`round1.csv: row 4: "594" is in a column that has no name`)
   })
 }
 
@@ -1207,6 +1371,37 @@ test "a crew that rowed before it was scratched leaves the report, but not the r
   })
 }
 
+test "a spreadsheet's record is carried, and a scratched crew's heat counts in the numbering"
+    with scenarios {
+  with_tool(() => {
+    write_file("river.csv", "lane,distance,along\n1,0,0.3\n2,0,0.25\n3,0,0.18\n")
+    write_file(
+      "round1.csv",
+      ",,\r\nCrew, Penalty ,,LANE,heat,\r\ncam,0,,1,4,\r\nAvon,0,,1,1\r\n,,,,,\r\n"
+        + "\"Dee\",5.0000,,2,1,,\r\n",
+    )
+    expected = """
+      Lane  Time (s)  Penalty (s)
+         1   377.358        0.000
+         2   380.952        3.594
+         3   386.100        8.742
+
+      Heat  Lane 1  Lane 2  Lane 3
+         5  -       Dee     Avon
+
+      Crew  Carried (s)  Total penalty (s)
+      Avon        0.000              8.742  unluckiest
+      Dee         5.000              8.594  luckiest
+
+      Spread: 0.148 s (a simple rotation gives 8.594 s)
+
+      """
+    regatta = "--length 2000 --lanes 3 --crews Avon,Cam,Dee --heats 1 --readings river.csv"
+    expect run_command("{regatta} --rowed round1.csv --scratch Cam")
+      == CommandResult { stdout: expected }
+  })
+}
+
 fn as_rows(heats: [List<Text>]) -> Text { heats.map(heat => heat.join(",")).join("\n") }
 
 // Each of the crews has rowed a heat alone.
@@ -1300,6 +1495,37 @@ test "right-to-left names keep their columns, and match their crews when they're
     final = run_command("{regatta} --schedule heats.csv --rowed rowed.csv --scratch {copied[1]}")
     expect table_in(final.stdout, 2).map(row => copy row[..2])
       == [[copied[0], "2.500"], [copied[2], "0.000"]]
+  })
+}
+
+test "right-to-left names keep their columns in a later round too" with scenarios {
+  with_tool(() => {
+    write_file("river.csv", "lane,distance,along\n1,0,0.3\n2,0,0.25\n3,0,0.18\n")
+    (a, b) = ("ירדן", "ירקון")
+    write_file(
+      "round1.csv",
+      "heat,lane,crew,penalty\n1,1,Avon,0.000\n1,2,{a},3.594\n1,3,{b},8.742\n",
+    )
+    expected = """
+      Lane  Time (s)  Penalty (s)
+         1   377.358        0.000
+         2   380.952        3.594
+         3   386.100        8.742
+
+      Heat  Lane 1  Lane 2  Lane 3
+         2  |{b}|   |{a}|    Avon
+
+      Crew   Carried (s)  Total penalty (s)
+      |{a}|         3.594              7.188  luckiest
+      |{b}|        8.742              8.742  unluckiest
+      Avon         0.000              8.742  unluckiest
+
+      Spread: 1.554 s (a simple rotation gives 17.484 s)
+
+      """
+    regatta = "--length 2000 --lanes 3 --crews {a},{b},Avon --heats 1 --readings river.csv"
+    expect run_command("{regatta} --rowed round1.csv")
+      == CommandResult { stdout: expected.replace("|", "\u{200e}") }
   })
 }
 

@@ -61,6 +61,13 @@ test "a bad row is refused, with what's wrong and where" {
   expect refusal("heat,lane,crew,penalty\n1,1,Avon,0\n\n{row}") == "row 4: {reason}"
 }
 
+test "the first bad row is reported, and its stray cell ahead of its other mistakes" {
+  header = "\u{a0}heat,lane,crew,penalty"
+  expect refusal("{header}\nx,1,Cam,0\n1,1,Dee,0,9")
+    == `row 2: the heat "x" isn't a whole number from 1`
+  expect refusal("{header}\n\"\n\"\nx,1,Cam,0,9") == `row 3: "9" is in a column that has no name`
+}
+
 type Number = Int where it >= 1
 
 test "what's saved is read back exactly, whatever the names" (

@@ -124,3 +124,22 @@ test "a refusal's line counts the line breaks inside cells" {
   expect refusal_of("\"lane\n\",distance,along,\n\"\n\",\n1,0,1,\"\n\"\n2,0")
     == "along: is empty, but must be a number, on line 7"
 }
+
+test "a stray cell or a bad quote anywhere is reported first, then the header, then a bad number" {
+  (text, reason) = each(
+    ("lane,lane,acros\n1,1,1,9", `the column "acros" isn't lane, distance, along or across`),
+    ("lane,lane\n1,1\n1,1,9", `"9" is in a column that has no name, on line 3`),
+    ("lane,distance,along\nx,0,0\n1,1,1,9", `"9" is in a column that has no name, on line 3`),
+    ("lane,distance,along\nx,0,0\n\"", "a quote isn't closed, on line 3"),
+    ("\nlane,lane", "two columns have the same name, on line 2"),
+    ("along,lane", "there are no readings"),
+    ("along,lane\nx,y", "distance: there's no column with this name, on line 2"),
+    ("along,lane,distance\nx,y,z", "along: must be a number, on line 2"),
+    ("lane,distance,along\n1,0,0\n1,0,0\n0,0,0", "lane: has to be at least 1, on line 4"),
+    (
+      "\u{a0}lane,distance,along",
+      "the column \"\u{a0}lane\" isn't lane, distance, along or across",
+    ),
+  )
+  expect refusal_of(text) == reason
+}
