@@ -35,12 +35,7 @@ pub fn fair_draw(
     result == draw.narrow_rotation(plan)
   }
 
-  claim if plan.has_whole_cycles() {
-    draw.spread_of(plan, penalties, result)
-      <= fairness.highest(plan.carried) - fairness.lowest(plan.carried)
-  }
-
-  claim if schedule.can_share_lanes(plan) {
+  claim if sharing.can_share_lanes(plan) {
     draw.spread_of(plan, penalties, result)
       <= fairness.highest(plan.carried) - fairness.lowest(plan.carried)
   }
@@ -51,18 +46,22 @@ pub fn fair_draw(
   to_beat = draw.spread(plan, penalties, simple)
   if to_beat == 0 { return simple }
 
-  // Organizers publish their draws, so the search's stands unless another is strictly fairer.
   var found = search(plan, penalties, min(shuffle_limit, affordable_shuffles(plan)))
-  if plan.has_whole_cycles()
-      and draw.spread(plan, penalties, found) > fairness.spread(plan.carried) {
-    proof draw.turns_add_no_spread(plan, penalties)
-    found = refined(plan, penalties, draw.taking_turns(plan))
+
+  // Each fallback serves only if it's sure to be strictly fairer than the draw so far. Organizers
+  // publish their draws, so none may be dropped or moved, though the last could do the first's job.
+  carried_in = fairness.spread(plan.carried)
+
+  // 1. If every crew is in every heat, for whole cycles, they take turns in the lanes.
+  if sharing.has_whole_cycles(plan) and draw.spread(plan, penalties, found) > carried_in {
+    found = refined(plan, penalties, sharing.taking_turns(plan))
   }
 
+  // 2. In any regatta, the simple rotation is the draw to beat.
   if draw.spread(plan, penalties, found) > to_beat { found = refined(plan, penalties, simple) }
 
-  // This would serve for whole cycles too, but it comes last so that a draw that's as fair stands.
-  if plan.has_even_heats() and draw.spread(plan, penalties, found) > fairness.spread(plan.carried) {
+  // 3. If the heats are even in some other way, the crews get equal shares of the lanes.
+  if sharing.has_even_heats(plan) and draw.spread(plan, penalties, found) > carried_in {
     found = refined(plan, penalties, sharing.equal_shares(plan))
   }
 

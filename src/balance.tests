@@ -155,7 +155,7 @@ test "a draw that the search has already evened out stands" {
   plan = Schedule.parse(["A", "B", "C"], each(3, 4), "A,B,C\nC,A,B\nB,A,C")
   penalties: [Milliseconds] = [u32(700), 0, 2300, 160][..plan.lane_count]
   expect fair_draw(plan, penalties) == search(plan, penalties, max_shuffles)
-  expect fair_draw(plan, penalties) != draw.taking_turns(plan)
+  expect fair_draw(plan, penalties) != sharing.taking_turns(plan)
 }
 
 test "an evened-out draw also stands where the crews take turns to sit out" {

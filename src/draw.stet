@@ -59,20 +59,6 @@ pub fn best_rotation(plan: Schedule, penalties: [Milliseconds]) -> Draw {
   if spread(plan, penalties, narrow) < spread(plan, penalties, full) { narrow } else { full }
 }
 
-// Like the narrow rotation, but goes by a crew's place among all the crews and not in its heat. So
-// each crew has each of those lanes equally often, however the schedule orders the heats' crews.
-pub fn taking_turns(plan: Schedule) -> Draw {
-  proved require plan.has_whole_cycles()
-  claim is_valid(plan, result)
-  claim every heat, lanes in result {
-    every entry, lane in lanes { lane == (heat + plan.heats[heat][entry]) % plan.crews.size }
-  }
-
-  List.filled_by(plan.heats.size, heat => {
-    plan.heats[heat].map(crew => (heat + crew) % plan.crews.size)
-  })
-}
-
 // Returns each racing crew's total penalty, with what it carries, in milliseconds.
 pub fn totals(plan: Schedule, penalties: [Milliseconds], draw: Draw) -> List<Int> {
   claim result.size == plan.crews.size
@@ -198,77 +184,4 @@ pub spec fn penalty_of(crew: Int, crews: [Int], lanes: [Int], penalties: [u32]) 
   others = penalty_of(crew, crews[..crews.size - 1], lanes, penalties)
   lane = lanes.get(crews.size - 1) else return others
   if racer == crew { others + (penalties.get(lane) else 0) } else { others }
-}
-
-// The new heats cost every crew what they cost one that starts in the first lane, since over whole
-// cycles it makes no difference where it starts.
-pub proof fn turns_add_no_spread(plan: Schedule, penalties: [Milliseconds]) {
-  require plan.has_whole_cycles(), penalties.size == plan.lane_count
-  claim spread_of(plan, penalties, taking_turns(plan))
-    <= fairness.highest(plan.carried) - fairness.lowest(plan.carried)
-
-  n = plan.crews.size
-  lanes = taking_turns(plan)
-  prove every crew in 0..n {
-    total_of(crew, plan.heats, lanes, penalties) == turns_total(0, plan.heats.size, n, penalties)
-  } by {
-    total_in_turns(crew, plan.heats, lanes, n, penalties)
-    any_start_is_alike(crew, plan.heats.size, n, penalties)
-  }
-}
-
-// What `count` heats cost a crew that starts in lane `first` and moves on through `width` lanes.
-spec fn turns_total(first: Int, count: Int, width: Int, penalties: [u32]) -> Int {
-  if count <= 0 or width <= 0 { return 0 }
-  turns_total(first, count - 1, width, penalties)
-    + (penalties.get((count - 1 + first) % width) else 0)
-}
-
-proof fn total_in_turns(
-  crew: Int,
-  heats: [List<Int>],
-  draw: [List<Int>],
-  width: Int,
-  penalties: [u32],
-) {
-  require 0 <= crew < width, heats.size <= draw.size
-  require every heat, crews in heats {
-    crews.size == width
-      and are_distinct_below(crews, width)
-      and draw[heat].size == width
-      and every entry, racer in crews { draw[heat][entry] == (heat + racer) % width }
-  }
-
-  claim total_of(crew, heats, draw, penalties) == turns_total(crew, heats.size, width, penalties)
-
-  crews = heats.last() else return
-  total_in_turns(crew, heats[..heats.size - 1], draw, width, penalties)
-  pigeonhole_in_range(crews, racer => racer, 0, width)
-  entry = crews.find(crew) else return
-  penalty_at(entry, crews, draw[heats.size - 1], penalties)
-}
-
-pub proof fn penalty_at(entry: Int, crews: [Int], lanes: [Int], penalties: [u32]) {
-  require 0 <= entry < crews.size <= lanes.size, crews.all_distinct(crew => crew)
-  claim penalty_of(crews[entry], crews, lanes, penalties) == (penalties.get(lanes[entry]) else 0)
-
-  earlier = crews[..crews.size - 1]
-  if entry < earlier.size { penalty_at(entry, earlier, lanes, penalties) }
-}
-
-proof fn any_start_is_alike(first: Int, count: Int, width: Int, penalties: [u32]) {
-  require first >= 0, count >= 0, width > 0, count % width == 0
-  claim turns_total(first, count, width, penalties) == turns_total(0, count, width, penalties)
-
-  if first == 0 { return }
-  any_start_is_alike(first - 1, count, width, penalties)
-  one_lane_on(first - 1, count, width, penalties)
-  prove (count + first - 1) % width == (first - 1) % width
-}
-
-// Starting one lane on drops the first lane, and adds the one after the last.
-proof fn one_lane_on(first: Int, count: Int, width: Int, penalties: [u32]) {
-  require first >= 0, count >= 0, width > 0
-  claim turns_total(first + 1, count, width, penalties) + (penalties.get(first % width) else 0)
-    == turns_total(first, count + 1, width, penalties)
 }

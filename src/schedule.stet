@@ -17,7 +17,7 @@ pub type Schedule {
   pub readonly last_rowed: Int,
   pub readonly carried: List<Int>,
 }
-  claim every heat in @heats {
+  claim @heats.size > 0 and every heat in @heats {
     heat.size <= @lane_count and are_distinct_below(heat, @crews.size)
   }
   claim are_told_apart(@crews)
@@ -311,54 +311,6 @@ pub fn Schedule.largest_heat(self) -> Int {
   @heats.map(heat => heat.size).max() else 0
 }
 
-// Every racing crew is in every new heat, and the number of those is a multiple of the crews'.
-pub fn Schedule.has_whole_cycles(self) -> Bool {
-  claim result
-    == (@crews.size > 0 and @heats.size % @crews.size == 0 and every heat in @heats {
-      every crew in 0..@crews.size { heat.has(crew) }
-    })
-
-  prove every heat in @heats {
-    (heat.size == @crews.size) == every crew in 0..@crews.size { heat.has(crew) }
-  } by {
-    full_heat(heat, @crews.size)
-  }
-
-  @crews.size > 0
-    and @heats.size % @crews.size == 0
-    and @heats.all(heat => heat.size == @crews.size)
-}
-
-pub fn Schedule.has_even_heats(self) -> Bool {
-  claim result == can_share_lanes(self)
-
-  first = @heats.first() else return false
-  var races = List.filled(@crews.size, 0)
-  for at, heat in @heats {
-    invariant races.size == @crews.size
-      and every crew, count in races { count == races_of(crew, @heats[..at]) }
-
-    for crew in heat { races[crew] += 1 }
-  }
-
-  first.size > 0
-    and @heats.all(heat => heat.size == first.size)
-    and races[0] % first.size == 0
-    and races.all(count => count == races[0])
-}
-
-// The heats all have the same number of crews, and the crews all have the same number of heats,
-// which is a multiple of that. So each crew could have each of that many lanes equally often.
-pub spec fn can_share_lanes(plan: Schedule) -> Bool {
-  plan.heats.first() is some(first)
-    and first.size > 0
-    and (every heat in plan.heats { heat.size == first.size })
-    and races_of(0, plan.heats) % first.size == 0
-    and every crew in 0..plan.crews.size { races_of(crew, plan.heats) == races_of(0, plan.heats) }
-}
-
-pub spec fn races_of(crew: Int, heats: [List<Int>]) -> Int { heats.count(heat => heat.has(crew)) }
-
 // Returns the crews that one row names. `keys` has the key of each crew's name, and `struck` those
 // of the names to pass over.
 fn entrants(row: [Text], keys: [Text], struck: Set<Text>, heat: i128) -> List<Int> {
@@ -425,15 +377,4 @@ fn as_read(text: Str) -> Text {
   }
 
   unicode.name_key(unicode.words(visible).join(" "))
-}
-
-// A heat has as many crews as the regatta just when it has every one of them.
-proof fn full_heat(heat: [Int], crew_count: Int) {
-  require crew_count >= 0, are_distinct_below(heat, crew_count)
-  claim (heat.size == crew_count) == every crew in 0..crew_count { heat.has(crew) }
-
-  pigeonhole_in_range(heat, crew => crew, 0, crew_count)
-  if every crew in 0..crew_count { heat.has(crew) } {
-    pigeonhole(range_list(0, crew_count), crew => crew, heat)
-  }
 }

@@ -1,20 +1,88 @@
-// Draws lanes so that every crew has each of them equally often.
+// Draws lanes so that every crew has each of them equally often, which adds nothing to the spread.
 //
-// With heats of K crews, each crew's races are cut into cycles of K, and no cycle may have a lane
-// twice. That's coloring the edges of a bipartite graph of cycles and heats with K colors, which
-// König's theorem says can always be done.
+// `equal_shares` can do that for any even heats. `taking_turns` does it only for whole cycles, the
+// even heats that every crew is in, and is kept because its draws have been published.
 part proofs/sharing
 
 import ./draw { Draw }
 import ./fairness
-import ./schedule { Schedule, are_distinct_below, races_of }
+import ./schedule { Schedule, are_distinct_below }
+
+// The heats all have the same number of crews, and the crews all have the same number of heats,
+// which is a multiple of that. So each crew could have each of that many lanes equally often.
+pub spec fn can_share_lanes(plan: Schedule) -> Bool {
+  plan.heats.first() is some(first)
+    and first.size > 0
+    and (every heat in plan.heats { heat.size == first.size })
+    and races_of(0, plan.heats) % first.size == 0
+    and every crew in 0..plan.crews.size { races_of(crew, plan.heats) == races_of(0, plan.heats) }
+}
+
+spec fn races_of(crew: Int, heats: [List<Int>]) -> Int { heats.count(heat => heat.has(crew)) }
+
+pub fn has_even_heats(plan: Schedule) -> Bool {
+  claim result == can_share_lanes(plan)
+
+  first = plan.heats.first() else return false
+  var races = List.filled(plan.crews.size, 0)
+  for at, heat in plan.heats {
+    invariant races.size == plan.crews.size
+      and every crew, count in races { count == races_of(crew, plan.heats[..at]) }
+
+    for crew in heat { races[crew] += 1 }
+  }
+
+  first.size > 0
+    and plan.heats.all(heat => heat.size == first.size)
+    and races[0] % first.size == 0
+    and races.all(count => count == races[0])
+}
+
+// Every racing crew is in every new heat, and the number of those is a multiple of the crews'.
+pub fn has_whole_cycles(plan: Schedule) -> Bool {
+  claim result
+    == (plan.crews.size > 0
+      and plan.heats.size % plan.crews.size == 0
+      and every heat in plan.heats {
+        every crew in 0..plan.crews.size { heat.has(crew) }
+      })
+
+  // So whatever is claimed of even heats holds for whole cycles too.
+  claim if result { can_share_lanes(plan) }
+
+  prove every heat in plan.heats {
+    (heat.size == plan.crews.size) == every crew in 0..plan.crews.size { heat.has(crew) }
+  } by {
+    full_heat(heat, plan.crews.size)
+  }
+
+  plan.crews.size > 0
+    and plan.heats.size % plan.crews.size == 0
+    and plan.heats.all(heat => heat.size == plan.crews.size)
+}
+
+// Like the narrow rotation, but goes by a crew's place among all the crews and not in its heat. So
+// each crew has each of those lanes equally often, however the schedule orders the heats' crews.
+pub fn taking_turns(plan: Schedule) -> Draw {
+  proved require has_whole_cycles(plan)
+  claim draw.is_valid(plan, result)
+  claim every heat, lanes in result {
+    every entry, lane in lanes { lane == (heat + plan.heats[heat][entry]) % plan.crews.size }
+  }
+
+  List.filled_by(plan.heats.size, heat => {
+    plan.heats[heat].map(crew => (heat + crew) % plan.crews.size)
+  })
+}
 
 // A crew's first K races are its cycle 0, the next K its cycle 1, and so on.
 data Cycle { crew: Int, number: Int }
 
-// Uses as many of the first lanes as a heat has crews.
+// Uses the first K lanes, where a heat has K crews. Each crew's races are cut into cycles of K, and
+// no cycle may have a lane twice. That's coloring the edges of a bipartite graph of cycles and
+// heats with K colors, which König's theorem says can always be done.
 pub fn equal_shares(plan: Schedule) -> Draw {
-  proved require schedule.can_share_lanes(plan)
+  proved require can_share_lanes(plan)
   claim draw.is_valid(plan, result)
 
   // Whatever the lanes' penalties are, it adds nothing to the spread that's carried in.

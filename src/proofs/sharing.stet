@@ -1,4 +1,4 @@
-// Why a draw in which no cycle has a lane twice costs every crew the same.
+// Why a draw in which no cycle has a lane twice costs every crew the same, and other lemmas.
 part of sharing
 
 spec fn are_reordered(lineups: [List<Cycle>], heats: [List<Cycle>], width: Int) -> Bool {
@@ -39,7 +39,7 @@ proof fn adds_no_spread(
   lanes: [List<Int>],
   penalties: [u32],
 ) {
-  require schedule.can_share_lanes(plan)
+  require can_share_lanes(plan)
   require is_shared(plan.heats, cycles, lanes, plan.heats[0].size, races_of(0, plan.heats))
   claim draw.spread_of(plan, penalties, lanes)
     <= fairness.highest(plan.carried) - fairness.lowest(plan.carried)
@@ -181,7 +181,16 @@ proof fn total_by_slots(
   total_by_slots(crew, heats[..last], cycles, lanes, width, races, penalties)
   entry = crews.find(crew) else return
   slot_parts(cycles[last][entry].number, lanes[last][entry], width, races)
-  draw.penalty_at(entry, crews, lanes[last], penalties)
+  penalty_at(entry, crews, lanes[last], penalties)
+}
+
+proof fn penalty_at(entry: Int, crews: [Int], lanes: [Int], penalties: [u32]) {
+  require 0 <= entry < crews.size <= lanes.size, crews.all_distinct(crew => crew)
+  claim draw.penalty_of(crews[entry], crews, lanes, penalties)
+    == (penalties.get(lanes[entry]) else 0)
+
+  earlier = crews[..crews.size - 1]
+  if entry < earlier.size { penalty_at(entry, earlier, lanes, penalties) }
 }
 
 proof fn any_order(slots: [Int], width: Int, penalties: [u32]) {
@@ -194,4 +203,15 @@ proof fn any_order(slots: [Int], width: Int, penalties: [u32]) {
   pigeonhole_in_range(slots, slot => slot, 0, slots.size)
   at = slots.find(slots.size - 1) else return
   any_order(slots.without(at), width, penalties)
+}
+
+// A heat has as many crews as the regatta just when it has every one of them.
+proof fn full_heat(heat: [Int], crew_count: Int) {
+  require crew_count >= 0, are_distinct_below(heat, crew_count)
+  claim (heat.size == crew_count) == every crew in 0..crew_count { heat.has(crew) }
+
+  pigeonhole_in_range(heat, crew => crew, 0, crew_count)
+  if every crew in 0..crew_count { heat.has(crew) } {
+    pigeonhole(range_list(0, crew_count), crew => crew, heat)
+  }
 }
