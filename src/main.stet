@@ -5,6 +5,7 @@ import io
 import system
 import ./course { Course }
 import ./draw
+import ./naming
 import ./record { Record }
 import ./regatta { Current }
 import ./river { River }
@@ -126,7 +127,7 @@ fn read_schedule(options: Options) -> Schedule {
     any read_scratched(entered, typed) returned withdrawn {
       entered == split_names("--crews", options.crews)
         and typed == options.scratch
-        and schedule.leaves_out(result, schedule.crew_names(entered), withdrawn)
+        and schedule.leaves_out(result, naming.crew_names(entered), withdrawn)
         and if options.schedule is some(file) {
           any read_text(source) returned text {
             identical(source, file)
@@ -150,13 +151,17 @@ fn read_schedule(options: Options) -> Schedule {
   file = options.schedule else {
     heats = options.heats else panic("the options have heats or a schedule")
     return Schedule.all_race(names, options.lanes, heats, rowed, scratched) catch e {
-      fail Refusal { message: e.message() }
+      match e {
+        naming.NameError(problem) => fail Refusal { message: problem.message() }
+        schedule.ScheduleError(problem) => fail Refusal { message: problem.message() }
+      }
     }
   }
 
   text = read_text(file)
   Schedule.parse(names, options.lanes, text, rowed, scratched) catch e {
     match e {
+      naming.NameError(problem) => fail Refusal { message: problem.message() }
       schedule.ScheduleError(problem) => fail Refusal { message: problem.message() }
       csv.ParseError(problem) => fail Refusal { message: "{file}: {problem}" }
     }
@@ -173,11 +178,11 @@ fn split_names(option: Str, argument: Str) -> List<Text> {
 fn read_scratched(names: [Text], option: Text?) -> List<Text> {
   claim if option is none { succeeds and result.is_empty() }
   claim if succeeds and option is some(given) {
-    result == scratch.named_crews(schedule.crew_names(names), split_names("--scratch", given))
+    result == scratch.named_crews(naming.crew_names(names), split_names("--scratch", given))
   }
 
   typed = option else return []
-  crews = schedule.crew_names(names) catch e { fail Refusal { message: e.message() } }
+  crews = naming.crew_names(names) catch e { fail Refusal { message: e.message() } }
   withdrawn = split_names("--scratch", typed)
   scratch.named_crews(crews, withdrawn) catch e { fail Refusal { message: e.message() } }
 }
@@ -187,7 +192,7 @@ fn read_record(file: cli.File, names: [Text], through: LastHeat?) -> Record {
     every row in result { row.heat <= last }
   }
 
-  crews = schedule.crew_names(names) catch e { fail Refusal { message: e.message() } }
+  crews = naming.crew_names(names) catch e { fail Refusal { message: e.message() } }
   text = read_text(file)
   record.parse(crews, text, through) catch e {
     reason = match e {

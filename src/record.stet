@@ -2,7 +2,8 @@
 import csv
 import unicode
 import ./course { Milliseconds }
-import ./schedule { is_blank, name_key }
+import ./naming { name_key }
+import ./sheet { is_blank }
 
 // One crew in one heat. Heats and lanes count from 1, as they do in the file.
 pub data Row { heat: Int, lane: Int, crew: Text, penalty: Milliseconds }

@@ -1,3 +1,4 @@
+import ./naming
 import ./record { Record, Row }
 
 test "a report shows the lanes, the heats, the totals and the spread" {
@@ -97,7 +98,7 @@ test "in any script, each cell keeps its column, and only right-to-left names br
   signs: [[Sign; 3]; 4],
 ) {
   names = signs[..].map(name => name[..].map(sign => Text(sign.text)).join(""))
-  _ = schedule.crew_names(names) catch _ { return }  // They're blank, or two are the same.
+  _ = naming.crew_names(names) catch _ { return }  // They're blank, or two are the same.
   shown = report_for(names)
   for line in shown.lines() { expect keeps_its_columns(line) }
   expect shown.contains("\u{200e}")

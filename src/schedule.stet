@@ -1,7 +1,9 @@
 // Who races in each new heat, and what they carry from the heats that have been rowed.
 import csv
 import unicode
+import ./naming { are_printed_apart, are_told_apart, blank_key, name_key, typed_key }
 import ./record { Record }
+import ./scratch { is_among, left_in }
 
 pub type HeatCount = Int where it >= 1, "has to be at least 1"
 
@@ -26,25 +28,6 @@ pub type Schedule {
   claim every crew, name in @crews { @carried[crew] == record.carried_by(name, @rowed) }
   claim record.is_last_heat(@last_rowed, @rowed)
 
-// No two crews have the same name, and none has the dash that stands for an empty lane.
-pub spec fn are_told_apart(names: [Text]) -> Bool {
-  every i in 0..names.size {
-    names[i] != "-" and every j in 0..i { names[i] != names[j] }
-  }
-}
-
-// The same goes for the names as a table prints them, and none is printed as an empty cell.
-spec fn are_printed_apart(names: [Text]) -> Bool {
-  every i in 0..names.size {
-    printed(names[i]) != printed("-")
-      and printed(names[i]) != printed("")
-      and every j in 0..i { printed(names[i]) != printed(names[j]) }
-  }
-}
-
-// A table leaves some characters out, and replaces others.
-spec fn printed(name: Str) -> Text { unicode.format_table([[name]], []) }
-
 // No number appears twice, and each is from 0 up to the limit.
 pub spec fn are_distinct_below(numbers: [Int], limit: Int) -> Bool {
   (every i in 0..numbers.size { 0 <= numbers[i] < limit }) and every i in 0..numbers.size {
@@ -54,10 +37,6 @@ pub spec fn are_distinct_below(numbers: [Int], limit: Int) -> Bool {
 
 // A `heat` counts from 0 and includes the rowed heats, whose numbers may be as large as any Int.
 pub type ScheduleError =
-  | no_crews
-  | blank_name
-  | dash_name
-  | same_name(Text)
   | too_few_lanes(crew_count: Int, lane_count: Int)
   | unknown_crew(heat: i128, name: Text)
   | entered_twice(heat: i128, name: Text)
@@ -69,10 +48,6 @@ pub type ScheduleError =
 
 pub fn ScheduleError.message(self) -> Text {
   match self {
-    :no_crews => "there are no crews"
-    :blank_name => "a crew's name is blank"
-    :dash_name => "a crew can't be called \"-\", which stands for an empty lane"
-    :same_name(name) => "two crews are called \"{name}\""
     :too_few_lanes(crew_count, lane_count) =>
       "{crew_count} crews can't all race in {lane_count.with_noun("lane", "lanes")}, "
         + "so say who races in each heat with --schedule"
@@ -97,7 +72,7 @@ pub fn Schedule.all_race(
 ) -> Schedule {
   claim if succeeds { result.lane_count == lane_count and result.rowed == rowed }
   claim if succeeds { counts_just_racers(result) }
-  claim if succeeds { leaves_out(result, crew_names(names), scratched) }
+  claim if succeeds { leaves_out(result, naming.crew_names(names), scratched) }
   claim if succeeds {
     result.crews == result.entry_list
       and (not scratched.is_empty() or result.crews.size == names.size)
@@ -105,7 +80,7 @@ pub fn Schedule.all_race(
       and every heat in result.heats { heat == range_list(0, result.crews.size) }
   }
 
-  crews = still_entered(names, scratched)
+  crews = scratch.still_entered(names, scratched)
   if crews.is_empty() { fail ScheduleError.no_heats_left }
   if crews.size > lane_count { fail ScheduleError.too_few_lanes(crews.size, lane_count) }
   everyone = List.filled_by(crews.size, crew => Int(crew))
@@ -125,11 +100,11 @@ pub fn Schedule.parse(
 ) -> Schedule {
   claim if succeeds { result.lane_count == lane_count and result.rowed == rowed }
   claim if succeeds { counts_just_racers(result) }
-  claim if succeeds { leaves_out(result, crew_names(names), scratched) }
+  claim if succeeds { leaves_out(result, naming.crew_names(names), scratched) }
   claim if succeeds { follows_rows(result, csv.rows(text, ','), scratched) }
 
-  entry_list = still_entered(names, scratched)
-  struck = keys_of(scratched)
+  entry_list = scratch.still_entered(names, scratched)
+  struck = scratch.keys_of(scratched)
   keys = entry_list.map(name => name_key(name))
   last_rowed = record.last_heat(rowed)
   var heats = List<List<Int>>()
@@ -142,9 +117,9 @@ pub fn Schedule.parse(
     heat = i128(last_rowed) + heats.size
     entered = entrants(row, keys, struck, heat)
     proof filter_same(
-      row.map(cell => name_key(unicode.trim(cell))),
-      key => key != name_key("") and not struck.has(key),
-      key => key != name_key("") and not is_among(key, scratched),
+      row.map(cell => typed_key(cell)),
+      key => key != blank_key() and not struck.has(key),
+      key => key != blank_key() and not is_among(key, scratched),
     )
     if entered.size > lane_count {
       fail ScheduleError.crowded_heat(heat, entered.size, lane_count)
@@ -180,47 +155,6 @@ pub spec fn leaves_out(plan: Schedule, crews: [Text], scratched: [Text]) -> Bool
 pub spec fn follows_rows(plan: Schedule, rows: [List<Text>], scratched: [Text]) -> Bool {
   plan.heats.map(heat => heat.map(crew => name_key(plan.crews[crew])))
     == rows.map(row => left_in(row, scratched)).filter(row => row.size > 0)
-}
-
-// The keys of a row's names, without the blank ones and the scratched ones.
-spec fn left_in(row: [Text], scratched: [Text]) -> [Text] {
-  row
-    .map(cell => name_key(unicode.trim(cell)))
-    .filter(key => key != name_key("") and not is_among(key, scratched))
-}
-
-spec fn is_among(key: Text, names: [Text]) -> Bool {
-  any name in names { name_key(name) == key }
-}
-
-fn keys_of(names: [Text]) -> Set<Text> {
-  claim every key: Text { result.has(key) == is_among(key, names) }
-
-  Set.of(names.map(name => name_key(name)))
-}
-
-// Checks all the crews' names, and returns those that aren't scratched.
-fn still_entered(names: [Text], scratched: [Text]) -> List<Text> {
-  claim if succeeds { are_told_apart(result) and are_printed_apart(result) }
-  claim if succeeds {
-    crew_names(names) succeeds
-      and result == crew_names(names).filter(crew => not is_among(name_key(crew), scratched))
-  }
-
-  claim if succeeds {
-    every crew in scratched { not result.has(crew) }
-  }
-
-  claim if succeeds and scratched.is_empty() { result.size == names.size }
-
-  crews = crew_names(names)
-  struck = keys_of(scratched)
-  proof filter_same(
-    crews,
-    crew => not struck.has(name_key(crew)),
-    crew => not is_among(name_key(crew), scratched),
-  )
-  crews.filter(crew => not struck.has(name_key(crew)))
 }
 
 // Returns the crews that are in a heat, and the same heats with their positions among those crews.
@@ -316,65 +250,19 @@ pub fn Schedule.largest_heat(self) -> Int {
 fn entrants(row: [Text], keys: [Text], struck: Set<Text>, heat: i128) -> List<Int> {
   claim if succeeds { are_distinct_below(result, keys.size) }
   claim if succeeds {
-    result.map(crew => keys[crew]) == row
-      .map(cell => name_key(unicode.trim(cell)))
-      .filter(key => key != name_key("") and not struck.has(key))
+    result.map(crew => keys[crew])
+      == row.map(cell => typed_key(cell)).filter(key => key != blank_key() and not struck.has(key))
   }
 
   var entered = List<Int>()
   for cell in row {
     name = unicode.trim(cell)
     key = name_key(name)
-    if key == name_key("") or struck.has(key) { continue }
+    if key == blank_key() or struck.has(key) { continue }
     crew = keys.find(key) else fail ScheduleError.unknown_crew(heat, name)
     if entered.has(crew) { fail ScheduleError.entered_twice(heat, name) }
     entered.push(crew)
   }
 
   entered
-}
-
-// Trims the names, and checks that they tell the crews apart.
-pub fn crew_names(names: [Text]) -> List<Text> {
-  claim if succeeds { result.size == names.size and are_told_apart(result) }
-  claim if succeeds { are_printed_apart(result) }
-
-  if names.is_empty() { fail ScheduleError.no_crews }
-  var crews = List<Text>(), seen = Set<Text>()
-  for typed in names {
-    // So a name with a new key differs from all the earlier ones.
-    invariant every earlier in crews { seen.has(name_key(earlier)) }
-
-    name = unicode.trim(typed)
-    key = name_key(name)
-    if key == name_key("") { fail ScheduleError.blank_name }
-    if key == name_key("-") { fail ScheduleError.dash_name }
-    if not seen.add(key) { fail ScheduleError.same_name(name) }
-    crews.push(name)
-  }
-
-  crews
-}
-
-// Names are compared as the report prints them, since that's all that a crew has to go by.
-pub fn name_key(name: Str) -> Text {
-  claim result == as_read(printed(name))
-
-  as_read(unicode.format_table([[name]], []))
-}
-
-// Whether a cell has nothing but white space and invisible characters.
-pub fn is_blank(cell: Str) -> Bool {
-  // Most cells have a digit, which is far quicker to find than a key.
-  not cell.bytes.any(byte => byte.is_digit()) and name_key(unicode.trim(cell)) == name_key("")
-}
-
-// Leaves out what a reader doesn't see or doesn't count: invisible characters, spacing and case.
-fn as_read(text: Str) -> Text {
-  var visible = ""
-  for character in text.chars {
-    if not unicode.is_default_ignorable(character) { visible.push_char(character) }
-  }
-
-  unicode.name_key(unicode.words(visible).join(" "))
 }

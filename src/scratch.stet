@@ -1,6 +1,6 @@
-// Which crews have withdrawn.
+// Which crews have withdrawn, and who is left without them.
 import unicode
-import ./schedule { name_key }
+import ./naming { blank_key, name_key, typed_key }
 
 pub type ScratchError = blank_name | named_twice(Text) | unknown_crew(Text)
 
@@ -37,7 +37,7 @@ pub fn named_crews(crews: [Text], names: [Text]) -> List<Text> {
     }
 
     invariant every done in 0..at {
-      typed_key(in_order[done]) != name_key("") and known.has(typed_key(in_order[done]))
+      typed_key(in_order[done]) != blank_key() and known.has(typed_key(in_order[done]))
     }
 
     invariant every key: Text {
@@ -48,7 +48,7 @@ pub fn named_crews(crews: [Text], names: [Text]) -> List<Text> {
     key = name_key(name)
     prove names.has(typed)
     prove if any crew in crews { name_key(crew) == key } { known.has(key) }
-    if key == name_key("") { fail ScratchError.blank_name }
+    if key == blank_key() { fail ScratchError.blank_name }
     if not known.has(key) { fail ScratchError.unknown_crew(name) }
     prove if named.has(key) { not in_order.all_distinct(other => typed_key(other)) }
 
@@ -61,14 +61,12 @@ pub fn named_crews(crews: [Text], names: [Text]) -> List<Text> {
   }
 
   prove every typed in names {
-    named.has(typed_key(typed)) and known.has(typed_key(typed)) and typed_key(typed) != name_key("")
+    named.has(typed_key(typed)) and known.has(typed_key(typed)) and typed_key(typed) != blank_key()
   }
 
   proof filter_same(crews, crew => named.has(name_key(crew)), crew => is_named(crew, names))
   crews.filter(crew => named.has(name_key(crew)))
 }
-
-spec fn typed_key(typed: Str) -> Text { name_key(unicode.trim(typed)) }
 
 spec fn is_named(crew: Text, names: [Text]) -> Bool {
   any typed in names { typed_key(typed) == name_key(crew) }
@@ -78,7 +76,7 @@ spec fn is_named(crew: Text, names: [Text]) -> Bool {
 spec fn are_all_crews(names: [Text], crews: [Text]) -> Bool {
   names.all_distinct(typed => typed_key(typed)) and every typed in names {
     key = typed_key(typed)
-    key != name_key("") and any crew in crews { name_key(crew) == key }
+    key != blank_key() and any crew in crews { name_key(crew) == key }
   }
 }
 
@@ -90,4 +88,48 @@ pub proof fn order_is_ignored(crews: [Text], names: [Text], reordered: [Text]) {
   }
 
   filter_same(crews, crew => is_named(crew, names), crew => is_named(crew, reordered))
+}
+
+// The keys of a row's names, without the blank ones and the scratched ones.
+pub spec fn left_in(row: [Text], scratched: [Text]) -> [Text] {
+  row
+    .map(cell => typed_key(cell))
+    .filter(key => key != blank_key() and not is_among(key, scratched))
+}
+
+pub spec fn is_among(key: Text, names: [Text]) -> Bool {
+  any name in names { name_key(name) == key }
+}
+
+pub fn keys_of(names: [Text]) -> Set<Text> {
+  claim every key: Text { result.has(key) == is_among(key, names) }
+
+  Set.of(names.map(name => name_key(name)))
+}
+
+// Checks all the crews' names, and returns those that aren't scratched.
+pub fn still_entered(names: [Text], scratched: [Text]) -> List<Text> {
+  claim if succeeds {
+    naming.are_told_apart(result) and naming.are_printed_apart(result)
+  }
+
+  claim if succeeds {
+    naming.crew_names(names) succeeds
+      and result == naming.crew_names(names).filter(crew => not is_among(name_key(crew), scratched))
+  }
+
+  claim if succeeds {
+    every crew in scratched { not result.has(crew) }
+  }
+
+  claim if succeeds and scratched.is_empty() { result.size == names.size }
+
+  crews = naming.crew_names(names)
+  struck = keys_of(scratched)
+  proof filter_same(
+    crews,
+    crew => not struck.has(name_key(crew)),
+    crew => not is_among(name_key(crew), scratched),
+  )
+  crews.filter(crew => not struck.has(name_key(crew)))
 }

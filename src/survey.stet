@@ -1,7 +1,7 @@
 // A current that was measured at some points, and is interpolated between them.
 import csv
 import ./layout
-import ./schedule { is_blank }
+import ./sheet { is_blank }
 import ./vector { Vector }
 
 type Finite = F64 where it.is_finite(), "has to be a finite number"
