@@ -85,7 +85,7 @@ test "any regatta's report keeps the rules, and has the same lanes with the crew
       outcome = run_command("{regatta} --crews {names.join(",")} --schedule heats.csv")
       expect outcome.exit_code == 0
       expect table_in(outcome.stdout, 0) == table_in(alone.stdout, 0)
-      check_report(outcome.stdout, names, heats)
+      _ = check_report(outcome.stdout, names, heats)
 
       rng.shuffle(edit names)
       for edit heat in heats { rng.shuffle(edit heat) }

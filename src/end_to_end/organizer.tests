@@ -23,17 +23,19 @@ pub fn record_lines(output: Str) -> Text {
   lines
 }
 
-// Works out the spread from the spec's words. `lane_of` takes a heat and a position in that heat.
-fn spread_in(
+// Works out the spread of a simple rotation through `width` lanes, from README.md's words.
+fn rotation_spread(
   heats: [List<Text>],
   penalties: [Int],
-  lane_of: fn(Int, Int) -> Int,
-  carried: Map<Text, Int> = Map(),
+  width: Int,
+  last_heat: Int,
+  carried: Map<Text, Int>,
 ) -> Int {
   var totals = Map<Text, Int>()
   for heat, crews in heats {
     for entry, crew in crews {
-      totals.get_or_insert(crew, carried.get(crew) else 0) += penalties[lane_of(heat, entry)]
+      lane = (last_heat + heat + entry) % width
+      totals.get_or_insert(crew, carried.get(crew) else 0) += penalties[lane]
     }
   }
 
@@ -41,74 +43,51 @@ fn spread_in(
   ordered[ordered.size - 1] - ordered[0]
 }
 
-// Checks the rules as an organizer would, from the schedule and the printed report alone.
-pub fn check_report(output: Str, names: [Text], heats: [List<Text>]) {
+// What a run with --rowed starts from. `carried` may leave out a crew that hasn't rowed.
+pub data Rowed { last_heat: Int = 0, carried: Map<Text, Int> = Map() }
+
+// Checks the rules from the schedule and the printed report alone, and returns the crews' totals.
+pub fn check_report(
+  output: Str,
+  names: [Text],
+  heats: [List<Text>],
+  rowed: Rowed? = none,
+) -> Map<Text, Int> {
+  Rowed { last_heat, carried } = (rowed else Rowed {})
   times = table_in(output, 0).map(row => milliseconds_in(row[1]))
   penalties = table_in(output, 0).map(row => milliseconds_in(row[2]))
   expect penalties == times.map(time => time - times.sorted()[0])
 
+  expect table_in(output, 1).map(row => row[0])
+    == List.filled_by(heats.size, heat => "{last_heat + heat + 1}")
   drawn = table_in(output, 1).map(row => copy row[1..])
   expect drawn.all(row => row.size == penalties.size)
   expect drawn.map(row => row.filter(cell => cell != "-").sorted())
     == heats.map(crews => crews.sorted())
 
-  totals = names.map(name => drawn.filter_map(row => row.find(name)).sum(lane => penalties[lane]))
-  expect table_in(output, 2).map(row => copy row[0]) == names
-  expect table_in(output, 2).map(row => milliseconds_in(row[1])) == totals
-
-  spread = totals.sorted()[totals.size - 1] - totals.sorted()[0]
-  largest = heats.map(crews => crews.size).max() else panic("there's a heat")
-  to_beat = min(
-    spread_in(heats, penalties, (heat, entry) => (heat + entry) % penalties.size),
-    spread_in(heats, penalties, (heat, entry) => (heat + entry) % largest),
-  )
-  last_line = table_in("\n{output.lines()[output.lines().size - 1]}", 0)[0]
-  expect milliseconds_in(last_line[1]) == spread and milliseconds_in(last_line[7]) == to_beat
-  expect spread <= to_beat
-}
-
-// Checks a report against what each crew should carry into it, and returns the crews' totals.
-pub fn check_round(
-  output: Str,
-  carried: Map<Text, Int>,
-  heats: [List<Text>],
-  last_heat: Int,
-) -> Map<Text, Int> {
-  penalties = table_in(output, 0).map(row => milliseconds_in(row[2]))
-  drawn = table_in(output, 1)
-  expect drawn.map(row => row[0]) == List.filled_by(heats.size, heat => "{last_heat + heat + 1}")
-  expect drawn.map(row => row[1..].filter(cell => cell != "-").sorted())
-    == heats.map(crews => crews.sorted())
-
-  var totals = copy carried
-  for row in drawn {
-    for lane, crew in row[1..] {
-      if crew != "-" { totals.get_or_insert(crew, 0) += penalties[lane] }
-    }
-  }
+  totals = Map.of(names, name => {
+    lanes = drawn.filter_map(row => row.find(name))
+    (name, (carried.get(name) else 0) + lanes.sum(lane => penalties[lane]))
+  })
 
   racing = Set.of(heats.flat_map(heat => heat))
   ordered = racing.map(name => totals[name]).sorted()
   (low, high) = (ordered[0], ordered[ordered.size - 1])
-  expect table_in(output, 2).map(row => row[0]) == carried.keys()
+  expect table_in(output, 2).map(row => row[0]) == names
   for row in table_in(output, 2) {
-    total = totals[row[0]]
-    expect milliseconds_in(row[1]) == carried[row[0]] and milliseconds_in(row[2]) == total
-    mark = row[3..].join(" ")
-    expect (mark == "not racing") == not racing.has(row[0])
-    expect (mark == "luckiest") == (racing.has(row[0]) and total == low < high)
-    expect (mark == "unluckiest") == (racing.has(row[0]) and total == high > low)
+    (name, total) = (row[0], totals[row[0]])
+    figures: List<Int> = if rowed is none { [total] } else { [carried.get(name) else 0, total] }
+    expect row[1..=figures.size].map(cell => milliseconds_in(cell)) == figures
+    mark = row[figures.size + 1..].join(" ")
+    expect (mark == "not racing") == not racing.has(name)
+    expect (mark == "luckiest") == (racing.has(name) and total == low < high)
+    expect (mark == "unluckiest") == (racing.has(name) and total == high > low)
   }
 
   largest = heats.map(crews => crews.size).max() else panic("there's a heat")
   to_beat = min(
-    spread_in(
-      heats,
-      penalties,
-      (heat, entry) => (last_heat + heat + entry) % penalties.size,
-      carried,
-    ),
-    spread_in(heats, penalties, (heat, entry) => (last_heat + heat + entry) % largest, carried),
+    rotation_spread(heats, penalties, penalties.size, last_heat, carried),
+    rotation_spread(heats, penalties, largest, last_heat, carried),
   )
   last_line = table_in("\n{output.lines()[output.lines().size - 1]}", 0)[0]
   expect milliseconds_in(last_line[1]) == high - low <= to_beat

@@ -2,7 +2,7 @@
 import server/scenarios { CommandResult, read_file, run_command, write_file }
 import ../main { with_tool }
 import ./fixtures { Few, first_record, one_more_heat, refused, six_crews, three_crews }
-import ./organizer { check_round, record_lines, table_in }
+import ./organizer { Rowed, check_report, record_lines, table_in }
 
 test "a repechage and a final each carry what the round before saved" with scenarios {
   with_tool(() => {
@@ -160,8 +160,7 @@ test "over any rounds, the record keeps each report's heats, and each crew carri
       saved.add(record_lines(outcome.stdout))
       expect read_file("round{round + 1}.csv") == saved
 
-      carried = Map.of(names, name => (name, totals.get(name) else 0))
-      totals = check_round(outcome.stdout, carried, heats, last_heat)
+      totals = check_report(outcome.stdout, names, heats, Rowed { last_heat, carried: totals })
       last_heat += heats.size
     }
   })
