@@ -2,7 +2,9 @@
 // simulated machine are in end_to_end/, by subject.
 import system { FakeDisk }
 import server/scenarios { run_command, write_file }
-import ./end_to_end/fixtures { first_record, one_more_heat, refused, three_crews, two_crews }
+import ./end_to_end/fixtures {
+  first_record, refused, three_in_three_lanes, three_in_two_lanes, two_in_two_lanes,
+}
 
 pub fn with_tool(scene: fn()) { scenarios.run(main, autostart: false, scene) }
 
@@ -25,7 +27,7 @@ test "a number that's out of range is refused" with scenarios {
 test "the current comes from readings or a seed, and not both" with scenarios {
   with_tool(() => {
     source = each("", " --seed 1 --readings river.csv")
-    expect run_command("{two_crews}{source}")
+    expect run_command("{two_in_two_lanes} --heats 1{source}")
       == refused("give either --readings or --seed (see --help)")
   })
 }
@@ -33,7 +35,7 @@ test "the current comes from readings or a seed, and not both" with scenarios {
 test "the heats come from a number or a schedule, and not both" with scenarios {
   with_tool(() => {
     source = each("", " --heats 1 --schedule heats.csv")
-    expect run_command("{three_crews} --seed 1{source}")
+    expect run_command("{three_in_two_lanes} --seed 1{source}")
       == refused("give either --heats or --schedule (see --help)")
   })
 }
@@ -43,7 +45,7 @@ test "an option that's given twice is refused, and not half ignored" with scenar
     write_file("upper.csv", "lane,distance,along\n1,0,0\n2,0,-1\n")
     write_file("lower.csv", "lane,distance,along\n1,1000,0\n2,1000,0\n")
     (option, value) = each(("--readings", "lower.csv"), ("--crews", "C"), ("--heats", "2"))
-    expect run_command("{two_crews} --readings upper.csv {option} {value}")
+    expect run_command("{two_in_two_lanes} --heats 1 --readings upper.csv {option} {value}")
       == refused("{option} was given twice (see --help)")
   })
 }
@@ -51,11 +53,11 @@ test "an option that's given twice is refused, and not half ignored" with scenar
 test "--through is refused without --rowed, or below 0" with scenarios {
   with_tool(() => {
     write_file("rowed.csv", "heat,lane,crew,penalty\n")
-    expect run_command("{one_more_heat} --through 0")
-      == refused("--through needs --rowed (see --help)")
-    expect run_command("{one_more_heat} --rowed rowed.csv --through 0").exit_code == 0
+    regatta = "{three_in_three_lanes} --heats 1 --seed 2"
+    expect run_command("{regatta} --through 0") == refused("--through needs --rowed (see --help)")
+    expect run_command("{regatta} --rowed rowed.csv --through 0").exit_code == 0
 
-    outcome = run_command("{one_more_heat} --rowed rowed.csv --through -1")
+    outcome = run_command("{regatta} --rowed rowed.csv --through -1")
     expect outcome.exit_code == 2 and outcome.stderr.contains("has to be 0 or more")
   })
 }

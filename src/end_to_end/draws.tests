@@ -2,7 +2,7 @@
 import random
 import server/scenarios { CommandResult, run_command, write_file }
 import ../main { with_tool }
-import ./fixtures { Few, refused, three_crews }
+import ./fixtures { Few, as_rows, refused, three_in_three_lanes, three_in_two_lanes }
 import ./organizer { check_report, table_in }
 
 // A reading's lane, its distance in tens of meters, and its current in centimeters a second.
@@ -81,7 +81,7 @@ test "any regatta's report keeps the rules, and has the same lanes with the crew
     alone = run_command("{regatta} --crews A --heats 1")
     expect alone.exit_code == 0
     for _ in 0..2 {
-      write_file("heats.csv", heats.map(heat => heat.join(",")).join("\n"))
+      write_file("heats.csv", as_rows(heats))
       outcome = run_command("{regatta} --crews {names.join(",")} --schedule heats.csv")
       expect outcome.exit_code == 0
       expect table_in(outcome.stdout, 0) == table_in(alone.stdout, 0)
@@ -97,7 +97,7 @@ test "a schedule says who races in each heat" with scenarios {
   with_tool(() => {
     write_file("river.csv", "lane,distance,along\n1,0,0\n2,0,-1\n")
     write_file("heats.csv", "A,B\nA,C\nB,C\n")
-    outcome = run_command("{three_crews} --schedule heats.csv --readings river.csv")
+    outcome = run_command("{three_in_two_lanes} --schedule heats.csv --readings river.csv")
     expect outcome.exit_code == 0
     expect outcome.stdout.ends_with("""
       Crew  Total penalty (s)
@@ -114,7 +114,7 @@ test "a schedule says who races in each heat" with scenarios {
 test "a bad schedule is refused" with scenarios {
   with_tool(() => {
     write_file("heats.csv", "A,B\nC,D\n")
-    expect run_command("{three_crews} --seed 1 --schedule heats.csv")
+    expect run_command("{three_in_two_lanes} --seed 1 --schedule heats.csv")
       == refused(`heat 2 has "D", which isn't one of the crews`)
   })
 }
@@ -257,7 +257,7 @@ test "a draw uses a spare lane where that's fairer than either rotation" with sc
   with_tool(() => {
     write_file("heats.csv", "Avon,Dee\nDee,Cam\n")
     write_file("river.csv", "lane,distance,along\n1,0,0.3\n2,0,0.4\n3,0,0.12\n")
-    regatta = "--length 2000 --lanes 3 --crews Avon,Cam,Dee --schedule heats.csv"
+    regatta = "{three_in_three_lanes} --schedule heats.csv"
     outcome = run_command("{regatta} --readings river.csv")
     expected = """
       Lane  Time (s)  Penalty (s)
@@ -286,7 +286,7 @@ test "the last line gives the rotation through all the lanes where that's the fa
   with_tool(() => {
     write_file("heats.csv", "Dee,Cam\nAvon,Cam\n")
     write_file("river.csv", "lane,distance,along\n1,0,0.17\n2,0,0.21\n3,0,0.26\n")
-    regatta = "--length 2000 --lanes 3 --crews Avon,Cam,Dee --schedule heats.csv"
+    regatta = "{three_in_three_lanes} --schedule heats.csv"
     outcome = run_command("{regatta} --readings river.csv")
     expected = """
       Lane  Time (s)  Penalty (s)

@@ -3,15 +3,16 @@ import server/scenarios { CommandResult, write_file }
 
 pub type Few = Int where 1 <= it <= 6
 
-pub const two_crews = "--length 1000 --lanes 2 --crews A,B --heats 1"
+// Each of these has just a course and its crews. A test adds the heats and the current.
+pub const two_in_two_lanes = "--length 1000 --lanes 2 --crews A,B"
+pub const three_in_two_lanes = "--length 1000 --lanes 2 --crews A,B,C"
+pub const three_in_three_lanes = "--length 2000 --lanes 3 --crews Avon,Cam,Dee"
+pub const six_in_four_lanes = "--length 2000 --lanes 4 --crews Avon,Cam,Dee,Exe,Fal,Ouse"
 
-pub const three_crews = "--length 1000 --lanes 2 --crews A,B,C"
+// Over 2,000 m, its lanes' penalties are 0, 3.594 and 8.742 s.
+pub const three_lane_river = "lane,distance,along\n1,0,0.3\n2,0,0.25\n3,0,0.18\n"
 
-pub const one_more_heat = "--length 2000 --lanes 3 --crews Avon,Cam,Dee --heats 1 --seed 2"
-
-pub const six_crews = "--length 2000 --lanes 4 --crews Avon,Cam,Dee,Exe,Fal,Ouse"
-pub const first_round = "{six_crews} --schedule heats.csv --readings morning.csv"
-
+// What saving.tests's first round saves, and rounds.tests goes on from.
 pub const first_record = """
   heat,lane,crew,penalty
   1,2,Avon,3.594
@@ -22,11 +23,6 @@ pub const first_record = """
   2,4,Ouse,6.519
 
   """
-
-pub fn write_first_round() {
-  write_file("heats.csv", "Avon,Cam,Dee\nExe,Fal,Ouse\n")
-  write_file("morning.csv", "lane,distance,along\n1,0,0.3\n2,0,0.25\n3,0,0.18\n4,0,0.21\n")
-}
 
 pub fn as_rows(heats: [List<Text>]) -> Text { heats.map(heat => heat.join(",")).join("\n") }
 

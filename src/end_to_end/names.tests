@@ -2,7 +2,7 @@
 import system
 import server/scenarios { CommandResult, read_file, run_command, write_file }
 import ../main { with_tool }
-import ./fixtures { refused }
+import ./fixtures { refused, three_lane_river }
 import ./organizer { table_in }
 
 // Returns a word as the program gets it from a terminal that sends Latin-1.
@@ -70,7 +70,7 @@ test "names that differ only in a control character are one name" with scenarios
 
 test "names that differ only in an accented letter are scratched apart" with scenarios {
   with_tool(() => {
-    write_file("river.csv", "lane,distance,along\n1,0,0.3\n2,0,0.25\n3,0,0.18\n")
+    write_file("river.csv", three_lane_river)
     expected = """
       Lane  Time (s)  Penalty (s)
          1   377.358        0.000
@@ -129,7 +129,7 @@ test "whatever bytes a name has, it's saved as it was typed or else refused" wit
 test "right-to-left names keep their columns, and match their crews when they're copied"
     with scenarios {
   with_tool(() => {
-    write_file("river.csv", "lane,distance,along\n1,0,0.3\n2,0,0.25\n3,0,0.18\n")
+    write_file("river.csv", three_lane_river)
     (a, b, c) = ("ירדן", "ירקון", "קישון")
     expected = """
       Lane  Time (s)  Penalty (s)
@@ -165,7 +165,7 @@ test "right-to-left names keep their columns, and match their crews when they're
 
 test "right-to-left names keep their columns in a later round too" with scenarios {
   with_tool(() => {
-    write_file("river.csv", "lane,distance,along\n1,0,0.3\n2,0,0.25\n3,0,0.18\n")
+    write_file("river.csv", three_lane_river)
     (a, b) = ("ירדן", "ירקון")
     write_file(
       "round1.csv",

@@ -1,14 +1,17 @@
 // The current, and the files that it's read from.
 import server/scenarios { CommandResult, run_command, write_file }
 import ../main { with_tool }
-import ./fixtures { refused, two_crews }
+import ./fixtures { refused, three_in_three_lanes, three_lane_river, two_in_two_lanes }
 
-const three_heats = "--length 2000 --lanes 3 --crews Avon,Cam,Dee --heats 3 --readings river.csv"
+fn draw_with_readings(text: Str) -> CommandResult {
+  write_file("river.csv", text)
+  run_command("{three_in_three_lanes} --heats 3 --readings river.csv")
+}
 
 test "measured readings set the lanes' times" with scenarios {
   with_tool(() => {
     write_file("river.csv", "lane,distance,along\n1,0,-2\n2,0,1\n")
-    outcome = run_command("{two_crews} --speed 4 --readings river.csv")
+    outcome = run_command("{two_in_two_lanes} --heats 1 --speed 4 --readings river.csv")
     expect outcome.exit_code == 0
     expect outcome.stdout.lines()[1..3]
       == ["   1   500.000      300.000", "   2   200.000        0.000"]
@@ -44,10 +47,8 @@ test "readings may be in any order, and lie beyond the course" with scenarios {
 
 test "blank rows in the readings are passed over, before the header too" with scenarios {
   with_tool(() => {
-    write_file(
-      "river.csv",
-      ",,\r\nlane,distance,along\r\n1,0,0.3\r\n,,\r\n2,0,0.25\r\n , ,\r\n3,0,0.18\r\n,,\r\n",
-    )
+    readings =
+      ",,\r\nlane,distance,along\r\n1,0,0.3\r\n,,\r\n2,0,0.25\r\n , ,\r\n3,0,0.18\r\n,,\r\n"
     expected = """
       Lane  Time (s)  Penalty (s)
          1   377.358        0.000
@@ -67,16 +68,13 @@ test "blank rows in the readings are passed over, before the header too" with sc
       Spread: 0.000 s (a simple rotation gives 0.000 s)
 
       """
-    expect run_command(three_heats) == CommandResult { stdout: expected }
+    expect draw_with_readings(readings) == CommandResult { stdout: expected }
   })
 }
 
 test "blank cells under no column's name are passed over" with scenarios {
   with_tool(() => {
-    write_file(
-      "river.csv",
-      ",lane,distance,,along,\n,1,0,,0.1,\n,1,2000,,0.4,\n,,,,,\n,3,0,,0.2,,\n",
-    )
+    readings = ",lane,distance,,along,\n,1,0,,0.1,\n,1,2000,,0.4,\n,,,,,\n,3,0,,0.2,,\n"
     expected = """
       Lane  Time (s)  Penalty (s)
          1   381.056        0.000
@@ -96,13 +94,13 @@ test "blank cells under no column's name are passed over" with scenarios {
       Spread: 0.000 s (a simple rotation gives 0.000 s)
 
       """
-    expect run_command(three_heats) == CommandResult { stdout: expected }
+    expect draw_with_readings(readings) == CommandResult { stdout: expected }
   })
 }
 
 test "a reading that stops before its across cell has no cross current" with scenarios {
   with_tool(() => {
-    write_file("river.csv", "lane,distance,along,across\n1,0,0.3\n2,0,0.3,0.6\n3,0,0.2,\n")
+    readings = "lane,distance,along,across\n1,0,0.3\n2,0,0.3,0.6\n3,0,0.2,\n"
     expected = """
       Lane  Time (s)  Penalty (s)
          1   377.358        0.000
@@ -122,13 +120,13 @@ test "a reading that stops before its across cell has no cross current" with sce
       Spread: 0.000 s (a simple rotation gives 0.000 s)
 
       """
-    expect run_command(three_heats) == CommandResult { stdout: expected }
+    expect draw_with_readings(readings) == CommandResult { stdout: expected }
   })
 }
 
 test "a later round's readings may end in a blank row" with scenarios {
   with_tool(() => {
-    write_file("river.csv", "lane,distance,along\n1,0,0.3\n2,0,0.25\n3,0,0.18\n,,\n")
+    write_file("river.csv", "{three_lane_river},,\n")
     write_file("final.csv", "Dee,Cam\n")
     write_file("round1.csv", "heat,lane,crew,penalty\n1,1,Avon,0.000\n1,2,Cam,3.594\n")
     expected = """
@@ -148,7 +146,7 @@ test "a later round's readings may end in a blank row" with scenarios {
       Spread: 0.000 s (a simple rotation gives 0.000 s)
 
       """
-    regatta = "--length 2000 --lanes 3 --crews Avon,Cam,Dee --schedule final.csv"
+    regatta = "{three_in_three_lanes} --schedule final.csv"
     expect run_command("{regatta} --readings river.csv --rowed round1.csv")
       == CommandResult { stdout: expected }
   })
@@ -156,7 +154,7 @@ test "a later round's readings may end in a blank row" with scenarios {
 
 test "bad readings are refused" with scenarios {
   with_tool(() => {
-    command = "{two_crews} --readings river.csv"
+    command = "{two_in_two_lanes} --heats 1 --readings river.csv"
     expect run_command(command) == refused("river.csv: no such file or folder")
 
     write_file("river.csv", "lane,distance,along\n1,5,0\n1,5,1\n")
@@ -187,8 +185,7 @@ test "readings that lack a cell or have a stray one are refused, by a line that 
         `the column "lane;distance;along" isn't lane, distance, along or across`,
       ),
     )
-    write_file("river.csv", text)
-    expect run_command(three_heats) == refused("river.csv: {reason}")
+    expect draw_with_readings(text) == refused("river.csv: {reason}")
   })
 }
 
@@ -221,7 +218,7 @@ test "a reading that's too strong blocks its lane, even between two half meters"
   with_tool(() => {
     lane_2 = each("2,100,0\n2,100.25,-10\n2,100.5,0", "2,90,0\n2,100.2,-5.05\n2,110,0")
     write_file("river.csv", "lane,distance,along\n1,0,0\n{lane_2}\n")
-    expect run_command("{two_crews} --readings river.csv")
+    expect run_command("{two_in_two_lanes} --heats 1 --readings river.csv")
       == refused("lane 2 can't be rowed: at 100 m, the current is too strong for the boat")
   })
 }

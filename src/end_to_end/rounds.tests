@@ -1,7 +1,10 @@
 // Carrying a record into a later round, with --rowed and --through.
 import server/scenarios { CommandResult, read_file, run_command, write_file }
 import ../main { with_tool }
-import ./fixtures { Few, first_record, one_more_heat, refused, six_crews, three_crews }
+import ./fixtures {
+  Few, as_rows, first_record, refused, six_in_four_lanes, three_in_three_lanes, three_in_two_lanes,
+  three_lane_river,
+}
 import ./organizer { Rowed, check_report, record_lines, table_in }
 
 test "a repechage and a final each carry what the round before saved" with scenarios {
@@ -30,12 +33,13 @@ test "a repechage and a final each carry what the round before saved" with scena
       Spread: 1.346 s (a simple rotation gives 10.313 s)
 
       """
-    second_round = "{six_crews} --schedule repechage.csv --readings noon.csv --rowed round1.csv"
+    second_round =
+      "{six_in_four_lanes} --schedule repechage.csv --readings noon.csv --rowed round1.csv"
     expect run_command("{second_round} --save round2.csv") == CommandResult { stdout: repechage }
 
     write_file("final.csv", "Avon,Fal,Ouse,Cam\n")
     write_file("evening.csv", "lane,distance,along\n1,0,0.14\n2,0,0.2\n3,0,0.29\n4,0,0.24\n")
-    last_round = "{six_crews} --schedule final.csv --readings evening.csv"
+    last_round = "{six_in_four_lanes} --schedule final.csv --readings evening.csv"
     taken = each("round1.csv", "round2.csv")
     expect run_command("{last_round} --rowed round1.csv --save {taken}")
       == refused("{taken} already exists, and --save never overwrites")
@@ -118,8 +122,9 @@ test "a record that was typed by hand is carried, and saved again in order" with
 test "a header alone carries nothing, and the draw is as it is without a record" with scenarios {
   with_tool(() => {
     write_file("rowed.csv", "heat,lane,crew,penalty\n")
-    fresh = run_command(one_more_heat).stdout
-    resumed = run_command("{one_more_heat} --rowed rowed.csv").stdout
+    command = "{three_in_three_lanes} --heats 1 --seed 2"
+    fresh = run_command(command).stdout
+    resumed = run_command("{command} --rowed rowed.csv").stdout
     expect table_in(resumed, 1) == table_in(fresh, 1)
     expect table_in(resumed, 2) == table_in(fresh, 2).map(row => [row[0], "0.000"] + row[1..])
   })
@@ -151,7 +156,7 @@ test "over any rounds, the record keeps each report's heats, and each crew carri
 
       // The entry list grows, and changes its order.
       names = Set.of(racing.keys() + totals.keys()).keys().reversed()
-      write_file("heats.csv", heats.map(heat => heat.join(",")).join("\n"))
+      write_file("heats.csv", as_rows(heats))
       outcome = run_command(
         "--length 300 --lanes {lane_count} --seed {seed} --crews {names.join(",")} "
           + "--schedule heats.csv --rowed round{round}.csv --save round{round + 1}.csv"
@@ -228,7 +233,7 @@ test "a crew that's only in dropped heats has to be in a new one" with scenarios
   with_tool(() => {
     write_file("rowed.csv", "heat,lane,crew,penalty\n1,1,A,0\n2,1,B,0\n")
     write_file("heats.csv", "C\n")
-    command = "{three_crews} --seed 1 --schedule heats.csv --rowed rowed.csv"
+    command = "{three_in_two_lanes} --seed 1 --schedule heats.csv --rowed rowed.csv"
     expect run_command("{command} --through 2").exit_code == 0
     expect run_command("{command} --through 1") == refused(`"B" isn't in any heat`)
   })
@@ -236,7 +241,7 @@ test "a crew that's only in dropped heats has to be in a new one" with scenarios
 
 test "a bad record is refused, and nothing is saved" with scenarios {
   with_tool(() => {
-    command = "{one_more_heat} --rowed rowed.csv --save next.csv"
+    command = "{three_in_three_lanes} --heats 1 --seed 2 --rowed rowed.csv --save next.csv"
     expect run_command(command) == refused("rowed.csv: no such file or folder")
 
     write_file(
@@ -256,7 +261,7 @@ test "a bad record is refused, and nothing is saved" with scenarios {
 
 test "a record with a decimal comma is refused, by a row that counts blank rows" with scenarios {
   with_tool(() => {
-    write_file("river.csv", "lane,distance,along\n1,0,0.3\n2,0,0.25\n3,0,0.18\n")
+    write_file("river.csv", three_lane_river)
     write_file("round1.csv", "heat,lane,crew,penalty\n1,1,Avon,0\n,,,\n1,2,Cam,3,594\n")
     regatta = "--length 2000 --lanes 3 --crews Avon,Cam --heats 1 --readings river.csv"
     expect run_command("{regatta} --rowed round1.csv")

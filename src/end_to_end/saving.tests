@@ -1,7 +1,14 @@
 // Writing a record with --save.
 import server/scenarios { CommandResult, read_file, run_command, write_file }
 import ../main { with_tool }
-import ./fixtures { first_record, first_round, refused, two_crews, write_first_round }
+import ./fixtures { first_record, refused, six_in_four_lanes, three_lane_river, two_in_two_lanes }
+
+const first_round = "{six_in_four_lanes} --schedule heats.csv --readings morning.csv"
+
+fn write_first_round() {
+  write_file("heats.csv", "Avon,Cam,Dee\nExe,Fal,Ouse\n")
+  write_file("morning.csv", "{three_lane_river}4,0,0.21\n")
+}
 
 test "--save writes a record of the draw, and doesn't change the report" with scenarios {
   with_tool(() => {
@@ -53,7 +60,9 @@ test "a refused run saves nothing" with scenarios {
   with_tool(() => {
     write_first_round()
     expect run_command("{first_round} --seed 1 --save round1.csv").exit_code == 2
-    expect run_command("{two_crews} --seed 7 --speed 0.0001 --save round1.csv").exit_code == 2
+    expect run_command(
+      "{two_in_two_lanes} --heats 1 --seed 7 --speed 0.0001 --save round1.csv"
+    ).exit_code == 2
     expect read_file("round1.csv") is none
   })
 }
@@ -76,8 +85,8 @@ test "a disk that fails at any step leaves the whole record, or no file and no r
 test "of two runs that save to one path, one is refused" with scenarios {
   with_tool(() => {
     scenarios.check_concurrent(
-      "{two_crews} --seed 7 --save round1.csv",
-      "{two_crews} --seed {each(7, 8)} --save round1.csv",
+      "{two_in_two_lanes} --heats 1 --seed 7 --save round1.csv",
+      "{two_in_two_lanes} --heats 1 --seed {each(7, 8)} --save round1.csv",
     )
   })
 }

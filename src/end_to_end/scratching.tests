@@ -2,7 +2,9 @@
 import random
 import server/scenarios { CommandResult, read_file, run_command, write_file }
 import ../main { with_tool }
-import ./fixtures { Few, as_rows, refused, three_crews }
+import ./fixtures {
+  Few, as_rows, refused, three_in_three_lanes, three_in_two_lanes, three_lane_river,
+}
 
 // Each of the crews has rowed a heat alone.
 fn record_of(crews: [Text]) -> Text {
@@ -11,7 +13,7 @@ fn record_of(crews: [Text]) -> Text {
 
 test "with --heats, the crews are counted after scratching" with scenarios {
   with_tool(() => {
-    write_file("river.csv", "lane,distance,along\n1,0,0.3\n2,0,0.25\n3,0,0.18\n")
+    write_file("river.csv", three_lane_river)
     expected = """
       Lane  Time (s)  Penalty (s)
          1   377.358        0.000
@@ -41,7 +43,7 @@ test "a heat with only scratched crews is passed over, and the same --scratch se
   with_tool(() => {
     regatta = "--length 2000 --lanes 3 --crews Avon,Cam,Dee,Exe,Fal,Ouse"
     write_file("heats.csv", "Cam,Avon,Dee,Fal\nFal,Cam\nAvon,Dee\nExe,Cam,Ouse\nExe,Ouse\n")
-    write_file("morning.csv", "lane,distance,along\n1,0,0.3\n2,0,0.25\n3,0,0.18\n")
+    write_file("morning.csv", three_lane_river)
     heats = """
       Lane  Time (s)  Penalty (s)
          1   377.358        0.000
@@ -144,7 +146,8 @@ test "a crew that rowed before it was scratched leaves the report, but not the r
       Spread: 0.000 s (a simple rotation gives 0.000 s)
 
       """
-    regatta = "{three_crews} {each("--heats 1", "--schedule heats.csv")} --readings river.csv"
+    regatta =
+      "{three_in_two_lanes} {each("--heats 1", "--schedule heats.csv")} --readings river.csv"
     expect run_command("{regatta} --scratch b --rowed rowed.csv --save next.csv")
       == CommandResult { stdout: expected }
     expect read_file("next.csv") == rowed + "3,1,A,0.000\n3,2,C,50.000\n"
@@ -154,7 +157,7 @@ test "a crew that rowed before it was scratched leaves the report, but not the r
 test "a spreadsheet's record is carried, and a scratched crew's heat counts in the numbering"
     with scenarios {
   with_tool(() => {
-    write_file("river.csv", "lane,distance,along\n1,0,0.3\n2,0,0.25\n3,0,0.18\n")
+    write_file("river.csv", three_lane_river)
     write_file(
       "round1.csv",
       ",,\r\nCrew, Penalty ,,LANE,heat,\r\ncam,0,,1,4,\r\nAvon,0,,1,1\r\n,,,,,\r\n"
@@ -176,7 +179,7 @@ test "a spreadsheet's record is carried, and a scratched crew's heat counts in t
       Spread: 0.148 s (a simple rotation gives 8.594 s)
 
       """
-    regatta = "--length 2000 --lanes 3 --crews Avon,Cam,Dee --heats 1 --readings river.csv"
+    regatta = "{three_in_three_lanes} --heats 1 --readings river.csv"
     expect run_command("{regatta} --rowed round1.csv --scratch Cam")
       == CommandResult { stdout: expected }
   })
@@ -244,7 +247,7 @@ test "a bad --scratch is refused, and nothing is saved" with scenarios {
       ("Dee --scratch Cam", "--scratch was given twice (see --help)"),
       ("Avon,Cam,Dee", "there's no heat left to draw after --scratch"),
     )
-    regatta = "--length 2000 --lanes 3 --crews Avon,Cam,Dee --heats 2 --seed 1"
+    regatta = "{three_in_three_lanes} --heats 2 --seed 1"
     expect run_command("{regatta} --scratch {names} --save round1.csv") == refused(reason)
     expect read_file("round1.csv") is none
   })
@@ -255,7 +258,7 @@ test "a schedule with only scratched crews is refused" with scenarios {
     write_file("rowed.csv", "heat,lane,crew,penalty\n1,1,A,0\n")
     write_file("heats.csv", "B,C\nC\n")
     others = each("--scratch A,B,C", "--scratch B,C --rowed rowed.csv")
-    expect run_command("{three_crews} --seed 1 --schedule heats.csv {others}")
+    expect run_command("{three_in_two_lanes} --seed 1 --schedule heats.csv {others}")
       == refused("there's no heat left to draw after --scratch")
   })
 }
