@@ -121,50 +121,6 @@ test "the rules also hold where crews sit out some heats" (
   check_rules(Schedule.parse(names, lane_count, text), costs[..lane_count])
 }
 
-test "whole cycles of heats leave no spread, whatever the order and the spare lanes" (
-  costs: [u32; 12],
-  crew_count: Few,
-  cycles: Few,
-  seed: u64,
-) {
-  lane_count = crew_count + each(0, 1, 2, 6)
-  names = List.filled_by(crew_count, crew => "{crew}")
-  var rng = random.new(seed), order = copy names, text = ""
-  for _ in 0..crew_count * cycles {
-    rng.shuffle(edit order)
-    text.add("{order.join(",")}\n")
-  }
-
-  plan = Schedule.parse(names, lane_count, text)
-  check_rules(plan, costs[..lane_count])
-  lanes = fair_draw(plan, costs[..lane_count], shuffle_limit: 3)
-  expect spread_of(plan, costs[..lane_count], (heat, entry) => lanes[heat][entry]) == 0
-}
-
-test "whole cycles leave no spread on a full course, even where the search misses that" {
-  names = "ABCDEFG".char_list().map(letter => "{letter}")
-  rows = ["DAEGBFC", "EACGBFD", "EABCDFG", "CFDBAEG", "DCBGEFA", "DEABFCG", "EGCDFAB"]
-  text = rows.map(row => row.char_list().map(letter => "{letter}").join(",")).join("\n")
-  plan = Schedule.parse(names, 7, text)
-  penalties: [Milliseconds; 7] = [822, 1645, 1639, 3036, 1014, 0, 3579]
-  expect draw.spread(plan, penalties, search(plan, penalties, max_shuffles)) > 0
-  expect drawn_spread(plan, penalties) == 0
-}
-
-test "a draw that the search has already evened out stands" {
-  plan = Schedule.parse(["A", "B", "C"], each(3, 4), "A,B,C\nC,A,B\nB,A,C")
-  penalties: [Milliseconds] = [u32(700), 0, 2300, 160][..plan.lane_count]
-  expect fair_draw(plan, penalties) == search(plan, penalties, max_shuffles)
-  expect fair_draw(plan, penalties) != sharing.taking_turns(plan)
-}
-
-test "an evened-out draw also stands where the crews take turns to sit out" {
-  plan = Schedule.parse(["A", "B", "C", "D"], each(3, 4), "B,A,D\nA,C,B\nD,B,C\nA,D,C")
-  penalties: [Milliseconds] = [u32(700), 0, 2300, 160][..plan.lane_count]
-  expect fair_draw(plan, penalties) == search(plan, penalties, max_shuffles)
-  expect fair_draw(plan, penalties) != sharing.equal_shares(plan)
-}
-
 // One heat, in which crew "0" lost the first of `losses`, and so on.
 fn one_rowed_heat(heat: Int, losses: [u32]) -> Record {
   List.filled_by(losses.size, at => Row { heat, lane: at + 1, crew: "{at}", penalty: losses[at] })
@@ -194,31 +150,6 @@ test "the rules hold on top of what's carried, and no one new heat can be drawn 
   }
 }
 
-test "whole cycles of new heats add nothing to the spread that the racing crews carry in" (
-  costs: [u32; 8],
-  losses: [u8; 7],
-  crew_count: Few,
-  last_rowed: Few,
-  seed: u64,
-) {
-  // The first crew isn't racing. The others are close, so that the search often does worse.
-  penalties = costs[..crew_count + each(0, 2)]
-  rowed = one_rowed_heat(last_rowed, losses[..=crew_count].map(loss => u32(loss)))
-  names = rowed.map(row => row.crew)
-  var rng = random.new(seed), order = copy names[1..], text = ""
-  for _ in 0..crew_count * each(1, 2) {
-    rng.shuffle(edit order)
-    text.add("{order.join(",")}\n")
-  }
-
-  plan = Schedule.parse(names, penalties.size, text, rowed)
-  check_rules(plan, penalties)
-  lanes = fair_draw(plan, penalties, shuffle_limit: 3)
-  carried = losses[1..=crew_count].sorted()
-  expect spread_of(plan, penalties, (heat, entry) => lanes[heat][entry])
-    <= carried[crew_count - 1] - carried[0]
-}
-
 // Deals out `race_count` races to each crew, in heats of `heat_size` that needn't fall into rounds.
 fn even_heats(names: [Text], heat_size: Int, race_count: Int, edit rng: random.Rng) -> Text {
   var left = List.filled(names.size, race_count), heats = List<Text>()
@@ -236,6 +167,54 @@ fn even_heats(names: [Text], heat_size: Int, race_count: Int, edit rng: random.R
   heats.join("\n")
 }
 
+// Draws heats in which each racing crew could have each of `heat_size` lanes `cycles` times, and
+// checks that they add nothing to the spread that those crews carry in.
+fn check_equal_shares(
+  racing: [Text],
+  heat_size: Int,
+  cycles: Int,
+  penalties: [Milliseconds],
+  rowed: Record,
+  seed: u64,
+) {
+  var rng = random.new(seed)
+  text = even_heats(racing, heat_size, heat_size * cycles, edit rng)
+  names = Set.of(rowed.map(row => row.crew) + racing).keys()
+  plan = Schedule.parse(names, penalties.size, text, rowed)
+  check_rules(plan, penalties)
+
+  lanes = fair_draw(plan, penalties, shuffle_limit: 3)
+  carried =
+    racing.map(name => rowed.filter(row => row.crew == name).sum(row => Int(row.penalty))).sorted()
+  expect spread_of(plan, penalties, (heat, entry) => lanes[heat][entry])
+    <= carried[racing.size - 1] - carried[0]
+}
+
+fn numbered(count: Size) -> List<Text> { List.filled_by(count, crew => "{crew}") }
+
+test "whole cycles of heats leave no spread, whatever the order and the spare lanes" (
+  costs: [u32; 12],
+  crew_count: Few,
+  cycles: Few,
+  seed: u64,
+) {
+  penalties = costs[..crew_count + each(0, 1, 2, 6)]
+  check_equal_shares(numbered(crew_count), crew_count, cycles, penalties, [], seed)
+}
+
+test "whole cycles of new heats add nothing to the spread that the racing crews carry in" (
+  costs: [u32; 8],
+  losses: [u8; 7],
+  crew_count: Few,
+  last_rowed: Few,
+  seed: u64,
+) {
+  // The first crew isn't racing. The others are close, so that the search often does worse.
+  penalties = costs[..crew_count + each(0, 2)]
+  rowed = one_rowed_heat(last_rowed, losses[..=crew_count].map(loss => u32(loss)))
+  check_equal_shares(numbered(crew_count + 1)[1..], crew_count, each(1, 2), penalties, rowed, seed)
+}
+
 test "crews that can share the lanes equally never end further apart than they came in" (
   costs: [u32; 8],
   losses: [u8; 12]?,
@@ -244,22 +223,40 @@ test "crews that can share the lanes equally never end further apart than they c
   seed: u64,
 ) {
   penalties = costs[..heat_size + each(0, 2)]
-  names = List.filled_by(heat_size + others, crew => "{crew}")
-  carried = (losses else [0; 12])[..names.size].map(loss => u32(loss))
-  var rng = random.new(seed)
-  text = even_heats(names, heat_size, heat_size * each(1, 2), edit rng)
-  plan = Schedule.parse(names, penalties.size, text, one_rowed_heat(1, carried))
-  check_rules(plan, penalties)
-  lanes = fair_draw(plan, penalties, shuffle_limit: 3)
-  expect spread_of(plan, penalties, (heat, entry) => lanes[heat][entry])
-    <= carried.sorted()[names.size - 1] - carried.sorted()[0]
+  names = numbered(heat_size + others)
+  rowed = one_rowed_heat(1, (losses else [0; 12])[..names.size].map(loss => u32(loss)))
+  check_equal_shares(names, heat_size, each(1, 2), penalties, rowed, seed)
+}
+
+test "whole cycles leave no spread on a full course, even where the search misses that" {
+  names = "ABCDEFG".char_list().map(letter => "{letter}")
+  rows = ["DAEGBFC", "EACGBFD", "EABCDFG", "CFDBAEG", "DCBGEFA", "DEABFCG", "EGCDFAB"]
+  text = rows.map(row => row.char_list().map(letter => "{letter}").join(",")).join("\n")
+  plan = Schedule.parse(names, 7, text)
+  penalties: [Milliseconds; 7] = [822, 1645, 1639, 3036, 1014, 0, 3579]
+  expect draw.spread(plan, penalties, search(plan, penalties, max_shuffles)) > 0
+  expect drawn_spread(plan, penalties) == 0
+}
+
+test "a draw that the search has already evened out stands" {
+  plan = Schedule.parse(["A", "B", "C"], each(3, 4), "A,B,C\nC,A,B\nB,A,C")
+  penalties: [Milliseconds] = [u32(700), 0, 2300, 160][..plan.lane_count]
+  expect fair_draw(plan, penalties) == search(plan, penalties, max_shuffles)
+  expect fair_draw(plan, penalties) != sharing.taking_turns(plan)
+}
+
+test "an evened-out draw also stands where the crews take turns to sit out" {
+  plan = Schedule.parse(["A", "B", "C", "D"], each(3, 4), "B,A,D\nA,C,B\nD,B,C\nA,D,C")
+  penalties: [Milliseconds] = [u32(700), 0, 2300, 160][..plan.lane_count]
+  expect fair_draw(plan, penalties) == search(plan, penalties, max_shuffles)
+  expect fair_draw(plan, penalties) != sharing.equal_shares(plan)
 }
 
 data Regatta { plan: Schedule, penalties: List<Milliseconds> }
 
 // Every crew races once in each round, against new opponents, on a seed's river.
 fn regatta(crew_count: Size, heat_size: Int, lane_count: Int, rounds: Int, seed: u64) -> Regatta {
-  names = List.filled_by(crew_count, crew => "{crew}")
+  names = numbered(crew_count)
   var rng = random.new(seed), order = copy names, text = ""
   for _ in 0..rounds {
     rng.shuffle(edit order)
