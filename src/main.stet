@@ -226,7 +226,6 @@ fn read_survey(file: cli.File) -> Survey {
     reason = match e {
       survey.SurveyError(problem) => problem.message()
       csv.ParseError(problem) => "{problem}"
-      csv.RecordError(problem) => "{problem}"
     }
 
     fail Refusal { message: "{file}: {reason}" }

@@ -3,7 +3,7 @@ import csv
 import unicode
 import ./course { Milliseconds }
 import ./naming { name_key }
-import ./sheet { is_blank }
+import ./sheet { Sheet, StrayCell }
 
 // One crew in one heat. Heats and lanes count from 1, as they do in the file.
 pub data Row { heat: Int, lane: Int, crew: Text, penalty: Milliseconds }
@@ -71,21 +71,15 @@ pub fn parse(crews: [Text], text: Str, through: Int? = none) -> Record {
   }
 
   spellings = Map.of(crews, name => (name_key(name), name))
-  var reader = csv.reader(text, ',')
-  header = read_header(edit reader)
+  var file = Sheet(text, heading => unicode.trim(heading))
+  check_header(file.header)
   var rows = Record(), entered = Set<(Int, Text)>(), taken = Set<(Int, Int)>()
-  while reader.next() {
-    if reader.row.all(cell => is_blank(cell)) { continue }
-    at = reader.row_number
-    for column, cell in reader.row {
-      is_named = header.get(column) is some(name) and name != ""
-      if not is_named and not is_blank(cell) { fail RecordError.stray_cell(at, cell) }
-    }
-
-    heat = read_number(at, "heat", cell_in("heat", header, reader.row))
-    lane = read_number(at, "lane", cell_in("lane", header, reader.row))
-    penalty = read_penalty(at, cell_in("penalty", header, reader.row))
-    typed = cell_in("crew", header, reader.row)
+  while next_row(edit file) {
+    at = file.row_number()
+    heat = read_number(at, "heat", unicode.trim(file.cell("heat")))
+    lane = read_number(at, "lane", unicode.trim(file.cell("lane")))
+    penalty = read_penalty(at, unicode.trim(file.cell("penalty")))
+    typed = unicode.trim(file.cell("crew"))
     key = name_key(typed)
     if not entered.add((heat, key)) { fail RecordError.crew_twice(at, heat, typed) }
     if not taken.add((heat, lane)) { fail RecordError.lane_twice(at, heat, lane) }
@@ -98,14 +92,7 @@ pub fn parse(crews: [Text], text: Str, through: Int? = none) -> Record {
   rows
 }
 
-// Returns the columns' names, with "" for a column that has none, since a spreadsheet may add some.
-fn read_header(edit reader: csv.Reader) -> List<Text> {
-  var header = List<Text>()
-  while header.all(name => name == "") and reader.next() {
-    header =
-      reader.row.map(cell => if is_blank(cell) { "" } else { unicode.trim(cell).lower_ascii() })
-  }
-
+fn check_header(header: [Text]) {
   for at, name in header {
     if name == "" { continue }
     if not columns.has(name) { fail RecordError.unknown_column(name) }
@@ -115,14 +102,10 @@ fn read_header(edit reader: csv.Reader) -> List<Text> {
   for name in columns {
     if not header.has(name) { fail RecordError.missing_column(name) }
   }
-
-  header
 }
 
-// A row that ends early is blank from there on.
-fn cell_in(column: Str, header: [Text], cells: [Text]) -> Text {
-  at = header.find_where(name => name == column) else panic("the header has every column")
-  if at < cells.size { unicode.trim(cells[at]) } else { "" }
+fn next_row(edit file: Sheet) -> Bool {
+  file.next() catch StrayCell(stray) { fail RecordError.stray_cell(stray.row, stray.cell) }
 }
 
 fn read_number(row: Int, column: Str, cell: Str) -> Int {

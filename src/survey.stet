@@ -1,14 +1,15 @@
 // A current that was measured at some points, and is interpolated between them.
 import csv
 import ./layout
-import ./sheet { is_blank }
+import ./sheet { Sheet, StrayCell }
 import ./vector { Vector }
 
-type Finite = F64 where it.is_finite(), "has to be a finite number"
-type LaneNumber = Int where it >= 1, "has to be at least 1"
+const padding = ascii_set(" \t")  // It may stand on either side of a number.
 
-data Reading { lane: LaneNumber, distance: Finite, along: Finite, across: Finite? }
-Reading is csv.Csv
+type Column = lane | distance | along | across
+
+// One row of the file, which is filled in cell by cell.
+data Reading { lane: Int = 0, distance: F64 = 0.0, along: F64 = 0.0, across: F64 = 0.0 }
 
 // The current at one point on a line.
 data Sample { at: F64, current: Vector }
@@ -22,23 +23,40 @@ pub type Survey { profiles: List<Profile> }
 pub type SurveyError =
   | no_readings
   | unknown_column(Text)
+  | repeated_column(line: Int)
+  | missing_column(line: Int, column: Text)
   | stray_cell(line: Int, cell: Text)
+  | bad_cell(line: Int, column: Text, fault: Fault)
   | repeated(lane: Int, distance: F64)
+
+// What's wrong with one cell.
+pub table Fault | words: Str {
+  no_lane       | "is empty, but must be a whole number"
+  not_whole     | "must be a whole number"
+  below_one     | "has to be at least 1"
+  no_number     | "is empty, but must be a number"
+  not_number    | "must be a number"
+  not_finite    | "has to be a finite number"
+}
 
 pub fn SurveyError.message(self) -> Text {
   match self {
     :no_readings => "there are no readings"
     :unknown_column(name) => "the column \"{name}\" isn't lane, distance, along or across"
+    :repeated_column(line) => "two columns have the same name, on line {line}"
+    :missing_column(line, name) => "{name}: there's no column with this name, on line {line}"
     :stray_cell(line, cell) => "\"{cell}\" is in a column that has no name, on line {line}"
+    :bad_cell(line, column, fault) => "{column}: {fault.words}, on line {line}"
     :repeated(lane, distance) => "lane {lane} has two readings at {distance} m"
   }
 }
 
 // Reads CSV with the columns lane, distance, along and optionally across, with rows in any order.
 pub fn Survey.parse(text: Str) -> Survey {
-  options = csv.RecordOptions { allow_missing: ["across"], trim_cells: true }
-  var reader = csv.named_reader(tidied(text), ','), readings = List<Reading>()
-  while reader.next() { readings.push(reader.decode<Reading>(options)) }
+  var readings = read_file(text) catch StrayCell(stray) {
+    fail SurveyError.stray_cell(stray.line, stray.cell)
+  }
+
   if readings.is_empty() { fail SurveyError.no_readings }
 
   readings.sort_by(reading => (reading.lane, reading.distance))
@@ -47,47 +65,76 @@ pub fn Survey.parse(text: Str) -> Survey {
   Survey { profiles }
 }
 
-// Returns the file without the blank rows and unnamed columns that a spreadsheet may add, and with
-// a cell in each row for each name. Every row stays on its own line, for a refusal to give.
-fn tidied(text: Str) -> Text {
-  var reader = csv.reader(text, ','), header = List<Text>(), tidy = "", line = 1
-  while reader.next() {
-    var row = copy reader.row
-    if row.all(cell => is_blank(cell)) { continue }
-    if header.is_empty() {
-      header = column_names(row)
-      row = copy header
-    }
+fn read_file(text: Str) -> List<Reading> {
+  var file = Sheet(text, heading => heading.trim())
 
-    row.grow_to(header.size, "")
-    var named = List<Text>()
-    for column, cell in row {
-      if header.get(column) is some(name) and name != "" {
-        named.push(cell)
-      } else if not is_blank(cell) {
-        fail SurveyError.stray_cell(reader.line, cell)
+  // An unknown column is refused, or a misspelled `across` would be taken for no cross current.
+  names = file.header.filter(name => name != "")
+  columns = names.map(name => Column.from_name(name) else fail SurveyError.unknown_column(name))
+
+  read_rows(edit file, columns) catch SurveyError(problem) {
+    // A stray cell or a bad quote is reported first, even if it's further down.
+    while file.next() {}
+    fail problem
+  }
+}
+
+fn read_rows(edit file: Sheet, columns: [Column]) -> List<Reading> {
+  if Set.of(columns).size < columns.size { fail SurveyError.repeated_column(file.line()) }
+  missing = Column.all.first_where(column => column != :across and not columns.has(column))
+
+  var readings = List<Reading>()
+  while file.next() {
+    if missing is some(column) { fail SurveyError.missing_column(file.line(), column.name) }
+
+    // The cells are read from left to right, so the first bad one is reported.
+    var reading = Reading {}
+    for column in columns {
+      reading.set(column, file.cell(column.name).trim_chars(padding)) catch fault {
+        fail SurveyError.bad_cell(file.line(), column.name, fault)
       }
     }
 
-    tidy.add("\n".repeat(reader.line - line))
-    csv.add_exact_row(edit tidy, named, ',')
-    line = reader.line + 1 + named.sum(cell => cell.count("\n"))
+    readings.push(reading)
   }
 
-  tidy
+  readings
 }
 
-// Returns "" for a column that has no name.
-fn column_names(cells: [Text]) -> List<Text> {
-  names = cells.map(cell => if is_blank(cell) { "" } else { cell.trim().lower_ascii() })
-
-  // Otherwise a misspelled `across` would be taken for no cross current.
-  known = csv.column_names<Reading>()
-  for name in names {
-    if name != "" and not known.has(name) { fail SurveyError.unknown_column(name) }
+fn Reading.set(edit self, column: Column, cell: Str) {
+  match column {
+    :lane => @lane = read_lane(cell)
+    :distance => @distance = read_number(cell)
+    :along => @along = read_number(cell)
+    :across => @across = if cell == "" { 0.0 } else { read_number(cell) }
   }
+}
 
-  names
+fn read_lane(cell: Str) -> Int {
+  if cell == "" { fail Fault.no_lane }
+  lane = cell.to_int() else whole_number(cell) else fail Fault.not_whole
+  if lane < 1 { fail Fault.below_one }
+  lane
+}
+
+data WholeNumber { value: Int }
+WholeNumber is csv.Csv
+
+// Other programs may write a whole number as 2.0 or 1e+05. The csv package knows which of those
+// spellings are safe to accept, so it's given the cell as a row of its own.
+fn whole_number(cell: Str) -> Int? {
+  var alone = csv.reader(cell, ',')
+  {
+    if alone.next() and alone.row == [cell] { alone.decode<WholeNumber>().value } else { none }
+  } catch _ {
+    none
+  }
+}
+
+fn read_number(cell: Str) -> F64 {
+  if cell.to_float() is some(number) { return number }
+  if cell == "" { fail Fault.no_number }
+  fail if cell.bytes.to_inf_or_nan() is none { Fault.not_number } else { Fault.not_finite }
 }
 
 // Takes one lane's readings, in order of distance.
@@ -98,7 +145,7 @@ fn profile(readings: [Reading]) -> Profile {
       fail SurveyError.repeated(reading.lane, reading.distance)
     }
 
-    current = Vector { along: reading.along, across: reading.across else 0.0 }
+    current = Vector { along: reading.along, across: reading.across }
     samples.push(Sample { at: reading.distance, current })
   }
 

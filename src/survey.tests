@@ -41,7 +41,7 @@ expect Survey.parse("lane,distance,along\n2,0,1\n1,0,1\n2,-0,1") fails SurveyErr
 
 test "a bad cell is refused, with its line" {
   row = each("0,0,1,0", "1,nan,1,0", "1,0,inf,0", "1,0,1,1e999", "1,0,fast,0", "1,0,,0")
-  expect Survey.parse("lane,distance,along,across\n{row}") fails csv.RecordError { line: 2, .. }
+  expect Survey.parse("lane,distance,along,across\n{row}") fails SurveyError.bad_cell(2, _, _)
 }
 
 test "damaged readings are read or refused, with no panic" (position: u16, new_byte: u8?) {
@@ -113,7 +113,6 @@ fn refusal_of(text: Str) -> Text {
     return match e {
       SurveyError(problem) => problem.message()
       csv.ParseError(problem) => "{problem}"
-      csv.RecordError(problem) => "{problem}"
     }
   }
 
@@ -142,4 +141,58 @@ test "a stray cell or a bad quote anywhere is reported first, then the header, t
     ),
   )
   expect refusal_of(text) == reason
+}
+
+type Finite = F64 where it.is_finite(), "has to be a finite number"
+type LaneNumber = Int where it >= 1, "has to be at least 1"
+
+data ModelReading { lane: LaneNumber, distance: Finite, along: Finite, across: Finite? }
+ModelReading is csv.Csv
+
+// Puts the cell in one column of a reading, and compares the answer with the csv package's own.
+fn check_cell(cell: Str) {
+  for column in 0..4 {
+    var row: List<Text> = ["1", "2", "3", "4"], text = "lane,distance,along,across\n"
+    row[column] = cell
+    csv.add_exact_row(edit text, row, ',')
+    decoded = csv.decode<ModelReading>(text, ',', csv.RecordOptions { trim_cells: true }) catch e {
+      expect refusal_of(text) == "{e}"
+      continue
+    }
+
+    ModelReading { lane, distance, along, across } = decoded[0]
+    expect Survey.parse(text)
+      == Survey.parse("lane,distance,along,across\n{lane},{distance},{along},{across else 0.0}")
+  }
+}
+
+test "a cell is read or refused just as the csv package would, and in its words" {
+  pieces: List<Text> = [
+    "",
+    "1",
+    "0",
+    "00",
+    ".",
+    "-",
+    "+",
+    "e+",
+    "e999",
+    "inf",
+    "NaN",
+    " ",
+    "\t",
+    "\n",
+    ",",
+    "\"",
+    "\u{feff}",
+  ]
+  first = pieces[each(0..pieces.size)]
+  for second in pieces {
+    for third in pieces { check_cell(first + second + third) }
+  }
+
+  for last in ["2.0", "2.000", "1e+05", "1e5", "9223372036854775808", "2\u{a0}"] {
+    check_cell(first + last)
+    check_cell(last + first)
+  }
 }
