@@ -9,6 +9,9 @@ pub type Speed = F64 where it > 0.0 and it.is_finite(), "has to be a number abov
 // Times are rounded once, here, so that all later sums are exact and match what's printed.
 pub type Milliseconds = u32
 
+// A time as people read and write it. Its units are milliseconds.
+pub type Seconds = Decimal(3)
+
 // `boat_speed` is through the water, in meters a second.
 pub data Course { length: Meters, lane_count: LaneCount, boat_speed: Speed }
 

@@ -1,3 +1,5 @@
+import ./record { Record, Row }
+
 test "a rotation wraps around, and goes through spare lanes" {
   plan = Schedule.all_race(["Avon", "Cam"], 3, 4)
   expect full_rotation(plan) == [[0, 1], [1, 2], [2, 0], [0, 1]]

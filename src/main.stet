@@ -4,9 +4,9 @@ import csv
 import io
 import system
 import ./course { Course }
-import ./draw
 import ./naming
 import ./record { Record }
+import ./recording
 import ./regatta { Current }
 import ./river { River }
 import ./schedule { Schedule }
@@ -75,7 +75,7 @@ fn run(options: Options) -> Output {
                 result.record is none
               } else {
                 result.record
-                  == record.to_csv(draw.recorded(plan, outcome.penalties, outcome.lanes))
+                  == record.to_csv(recording.record_of(plan, outcome.penalties, outcome.lanes))
               }
           }
       }
@@ -95,7 +95,7 @@ fn run(options: Options) -> Output {
   }
 
   if options.save is none { return Output { report: outcome.report, record: none } }
-  rows = draw.recorded(plan, outcome.penalties, outcome.lanes)
+  rows = recording.record_of(plan, outcome.penalties, outcome.lanes)
   Output { report: outcome.report, record: record.to_csv(rows) }
 }
 

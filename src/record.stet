@@ -1,7 +1,7 @@
 // The record of a regatta's heats, which one run saves and the next one reads.
 import csv
 import unicode
-import ./course { Milliseconds }
+import ./course { Milliseconds, Seconds }
 import ./naming { name_key }
 import ./sheet { Sheet, StrayCell }
 
@@ -10,8 +10,6 @@ pub data Row { heat: Int, lane: Int, crew: Text, penalty: Milliseconds }
 
 // The rows are in order of heat and then lane.
 pub type Record = List<Row>
-
-type Seconds = Decimal(3)
 
 const columns: List<Text> = ["heat", "lane", "crew", "penalty"]
 

@@ -62,7 +62,10 @@ pub fn draw_lanes(
   }
 
   // It begins with a table of the lanes that's worked out without the crews or the heats.
-  claim if succeeds { result.report.starts_with(lane_table(venue, current)) }
+  claim if succeeds {
+    times = lane_times(venue, current)
+    result.report.starts_with(report.lane_table(times, course.penalties(times)))
+  }
 
   times = lane_times(venue, current)
 
@@ -78,9 +81,4 @@ pub fn draw_lanes(
 
 fn lane_times(venue: Course, current: Current) -> List<Milliseconds> {
   venue.lane_times(position => current.at(position))
-}
-
-fn lane_table(venue: Course, current: Current) -> Text {
-  times = lane_times(venue, current)
-  report.lane_table(times, course.penalties(times))
 }

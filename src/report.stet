@@ -1,13 +1,11 @@
 // Lays out what the organizer reads.
 import unicode
 import ./columns
-import ./course { Milliseconds }
+import ./course { Milliseconds, Seconds }
 import ./draw { Draw }
 import ./fairness
 import ./record
 import ./schedule { Schedule }
-
-type Seconds = Decimal(3)
 
 // A table's cells, with its header in the first row.
 type Rows = List<List<Text>>
