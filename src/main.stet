@@ -68,7 +68,6 @@ fn run(options: Options) -> Output {
                 boat_speed: options.speed,
               },
               current,
-              options.rowed is not none,
             )
             result.report == outcome.report
               and if options.save is none {
@@ -85,12 +84,7 @@ fn run(options: Options) -> Output {
   plan = read_schedule(options)
   current = read_current(options.readings, options.seed)
   venue = Course { length: options.length, lane_count: options.lanes, boat_speed: options.speed }
-  outcome = regatta.draw_lanes(
-    plan,
-    venue,
-    current,
-    shows_carried: options.rowed is not none,
-  ) catch e {
+  outcome = regatta.draw_lanes(plan, venue, current) catch e {
     fail Refusal { message: e.message() }
   }
 
@@ -110,6 +104,7 @@ fn read_schedule(options: Options) -> Schedule {
     result.lane_count == options.lanes and schedule.counts_just_racers(result)
   }
 
+  claim if succeeds { result.has_record == (options.rowed is not none) }
   claim if succeeds and options.rowed is none { result.rowed.is_empty() }
   claim if succeeds and options.rowed is some(file) {
     any read_record(source, _, through) returned rows {
@@ -142,11 +137,7 @@ fn read_schedule(options: Options) -> Schedule {
   scratched = read_scratched(names, options.scratch)
 
   // The record is read against all the names, since a crew may have rowed before it withdrew.
-  rowed = if options.rowed is some(source) {
-    read_record(source, names, options.through)
-  } else {
-    Record()
-  }
+  rowed = options.rowed.map(source => read_record(source, names, options.through))
 
   file = options.schedule else {
     heats = options.heats else panic("the options have heats or a schedule")

@@ -27,12 +27,7 @@ fn Current.reading_distances(self, lane: Int) -> List<F64> {
 // The report, and the draw that it shows.
 pub data Outcome { report: Text, penalties: List<Milliseconds>, lanes: Draw }
 
-pub fn draw_lanes(
-  plan: Schedule,
-  venue: Course,
-  current: Current,
-  shows_carried: Bool = false,
-) -> Outcome {
+pub fn draw_lanes(plan: Schedule, venue: Course, current: Current) -> Outcome {
   proved require plan.lane_count == venue.lane_count
 
   // There's no report unless every lane can be rowed.
@@ -53,8 +48,7 @@ pub fn draw_lanes(
     penalties = course.penalties(times)
     result.penalties == penalties
       and result.lanes == balance.fair_draw(plan, penalties)
-      and result.report
-        == report.render(plan, times, penalties, balance.fair_draw(plan, penalties), shows_carried)
+      and result.report == report.render(plan, times, penalties, balance.fair_draw(plan, penalties))
   }
 
   claim if succeeds {
@@ -76,7 +70,7 @@ pub fn draw_lanes(
 
   penalties = course.penalties(times)
   lanes = balance.fair_draw(plan, penalties)
-  Outcome { report: report.render(plan, times, penalties, lanes, shows_carried), penalties, lanes }
+  Outcome { report: report.render(plan, times, penalties, lanes), penalties, lanes }
 }
 
 fn lane_times(venue: Course, current: Current) -> List<Milliseconds> {

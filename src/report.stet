@@ -15,7 +15,6 @@ pub fn render(
   times: [Milliseconds],
   penalties: [Milliseconds],
   lanes: Draw,
-  shows_carried: Bool = false,
 ) -> Text {
   proved require draw.is_valid(plan, lanes)
   proved require draw.spread_of(plan, penalties, lanes)
@@ -25,7 +24,7 @@ pub fn render(
       + "\n"
       + columns.format(heat_rows(plan, lanes), [:right])
       + "\n"
-      + crew_table(plan, penalties, lanes, shows_carried)
+      + crew_table(plan, penalties, lanes)
       + "\nSpread: "
       + in_seconds(draw.spread_of(plan, penalties, lanes))
       + " s (a simple rotation gives "
@@ -42,7 +41,7 @@ pub fn render(
   sections = [
     lane_table(times, penalties),
     columns.format(heat_rows(plan, lanes), [:right]),
-    crew_table(plan, penalties, lanes, shows_carried),
+    crew_table(plan, penalties, lanes),
     "Spread: {seconds(spread)} s (a simple rotation gives {seconds(rotation_spread)} s)\n",
   ]
   sections.join("\n")
@@ -116,66 +115,50 @@ spec fn shows_heat(row: [Text], plan: Schedule, heat: Int, lanes: [Int]) -> Bool
     and every lane in 0..plan.lane_count { lanes.has(lane) or row[lane + 1] == "-" }
 }
 
-fn crew_table(plan: Schedule, penalties: [Milliseconds], lanes: Draw, shows_carried: Bool) -> Text {
-  claim result
-    == if shows_carried {
-      columns.format(crew_rows(plan, penalties, lanes, true), [:left, :right, :right])
-    } else {
-      columns.format(crew_rows(plan, penalties, lanes, false), [:left, :right])
-    }
+fn crew_table(plan: Schedule, penalties: [Milliseconds], lanes: Draw) -> Text {
+  claim result == columns.format(
+    crew_rows(plan, penalties, lanes),
+    if plan.has_record { [:left, :right, :right] } else { [:left, :right] },
+  )
 
-  rows = crew_rows(plan, penalties, lanes, shows_carried)
-  if shows_carried { return columns.format(rows, [:left, :right, :right]) }
-  columns.format(rows, [:left, :right])
+  // Each column after the names has a figure, apart from the marks, which have no heading.
+  rows = crew_rows(plan, penalties, lanes)
+  columns.format(rows, List.filled_by(rows[0].size, at => if at == 0 { :left } else { :right }))
 }
 
-fn crew_rows(plan: Schedule, penalties: [Milliseconds], lanes: Draw, shows_carried: Bool) -> Rows {
+fn crew_rows(plan: Schedule, penalties: [Milliseconds], lanes: Draw) -> Rows {
   claim result.size == plan.entry_list.size + 1
-  claim if shows_carried {
+  claim if plan.has_record {
     result[0] == ["Crew", "Carried (s)", "Total penalty (s)"]
   } else {
     result[0] == ["Crew", "Total penalty (s)"]
   }
 
   claim every at, name in plan.entry_list {
-    shows_crew(
-      result[at + 1],
-      name,
-      record.carried_by(name, plan.rowed),
-      plan.crews.find(name),
-      draw.totals_of(plan, penalties, lanes),
-      shows_carried,
-    )
+    shows_crew(result[at + 1], plan, name, draw.totals_of(plan, penalties, lanes))
   }
 
   var header: List<Text> = ["Crew", "Total penalty (s)"]
-  if shows_carried { header.insert(1, "Carried (s)") }
+  if plan.has_record { header.insert(1, "Carried (s)") }
 
   totals = draw.totals(plan, penalties, lanes)
   carried = record.carried(plan.rowed)
   var rows: Rows = [header]
   for name in plan.entry_list {
-    rows.push(
-      crew_row(name, carried.get(name) else 0, plan.crews.find(name), totals, shows_carried)
-    )
+    rows.push(crew_row(plan, name, carried.get(name) else 0, totals))
   }
 
   rows
 }
 
-// `racer` is the crew's position among the racing crews' `totals`, if it's in a new heat.
-fn crew_row(
-  name: Text,
-  carried: Int,
-  racer: Int?,
-  totals: [Int],
-  shows_carried: Bool,
-) -> List<Text> {
-  claim shows_crew(result, name, carried, racer, totals, shows_carried)
+// `totals` has just the racing crews'.
+fn crew_row(plan: Schedule, name: Text, carried: Int, totals: [Int]) -> List<Text> {
+  proved require carried == record.carried_by(name, plan.rowed)
+  claim shows_crew(result, plan, name, totals)
 
   var cells: List<Text> = [name]
-  if shows_carried { cells.push(seconds(carried)) }
-  crew = racer else {
+  if plan.has_record { cells.push(seconds(carried)) }
+  crew = plan.crews.find(name) else {
     cells.push(seconds(carried))
     cells.push("not racing")
     return cells
@@ -190,20 +173,14 @@ fn crew_row(
   cells
 }
 
-// A crew's name, what it carries if that's shown, and its total are followed by a mark if it isn't
-// racing, or if it's at one end of the spread and not both.
-spec fn shows_crew(
-  row: [Text],
-  name: Text,
-  carried: Int,
-  racer: Int?,
-  totals: [Int],
-  shows_carried: Bool,
-) -> Bool {
-  at = if shows_carried { 2 } else { 1 }
+// A crew's name, what it carries if there's a record, and its total are followed by a mark if it
+// isn't racing, or if it's at one end of the spread and not both.
+spec fn shows_crew(row: [Text], plan: Schedule, name: Text, totals: [Int]) -> Bool {
+  carried = record.carried_by(name, plan.rowed)
+  at = if plan.has_record { 2 } else { 1 }
   if row.size <= at or row[0] != name { return false }
-  if shows_carried and row[1] != in_seconds(carried) { return false }
-  crew = racer
+  if plan.has_record and row[1] != in_seconds(carried) { return false }
+  crew = plan.crews.find(name)
     else return row.size == at + 2
       and row[at] == in_seconds(carried)
       and row[at + 1] == "not racing"

@@ -91,7 +91,7 @@ fn report_for(names: [Text]) -> Text {
   rowed: Record = [Row { heat: 1, lane: 1, crew: names[0], penalty: 1500 }]
   plan = Schedule.parse(names, 4, names[1..].join(","), rowed)
   penalties: [Milliseconds; 4] = [0, 900, 20, 10]
-  render(plan, penalties, penalties, draw.best_rotation(plan, penalties), shows_carried: true)
+  render(plan, penalties, penalties, draw.best_rotation(plan, penalties))
 }
 
 test "in any script, each cell keeps its column, and only right-to-left names bring marks" (

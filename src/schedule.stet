@@ -9,12 +9,14 @@ pub type HeatCount = Int where it >= 1, "has to be at least 1"
 
 // `entry_list` has every crew that isn't scratched, and `crews` just those in a new heat, which the
 // draw evens out. A heat lists its crews by their positions in `crews`, and `carried` goes by those
-// too. `rowed` keeps the rows of a crew that has since been scratched.
+// too. `rowed` keeps the rows of a crew that has since been scratched. `has_record` says whether a
+// record was given at all, since one may have no rows.
 pub type Schedule {
   pub readonly entry_list: List<Text>,
   pub readonly crews: List<Text>,
   pub readonly lane_count: Int,
   pub readonly heats: List<List<Int>>,
+  pub readonly has_record: Bool,
   pub readonly rowed: Record,
   pub readonly last_rowed: Int,
   pub readonly carried: List<Int>,
@@ -67,10 +69,13 @@ pub fn Schedule.all_race(
   names: [Text],
   lane_count: Int,
   heat_count: HeatCount,
-  rowed: Record = [],
+  rowed: Record? = none,
   scratched: [Text] = [],
 ) -> Schedule {
-  claim if succeeds { result.lane_count == lane_count and result.rowed == rowed }
+  claim if succeeds {
+    result.lane_count == lane_count and follows_record(result, rowed)
+  }
+
   claim if succeeds { counts_just_racers(result) }
   claim if succeeds { leaves_out(result, naming.crew_names(names), scratched) }
   claim if succeeds {
@@ -95,10 +100,13 @@ pub fn Schedule.parse(
   names: [Text],
   lane_count: Int,
   text: Str,
-  rowed: Record = [],
+  rowed: Record? = none,
   scratched: [Text] = [],
 ) -> Schedule {
-  claim if succeeds { result.lane_count == lane_count and result.rowed == rowed }
+  claim if succeeds {
+    result.lane_count == lane_count and follows_record(result, rowed)
+  }
+
   claim if succeeds { counts_just_racers(result) }
   claim if succeeds { leaves_out(result, naming.crew_names(names), scratched) }
   claim if succeeds { follows_rows(result, csv.rows(text, ','), scratched) }
@@ -106,7 +114,7 @@ pub fn Schedule.parse(
   entry_list = scratch.still_entered(names, scratched)
   struck = scratch.keys_of(scratched)
   keys = entry_list.map(name => name_key(name))
-  last_rowed = record.last_heat(rowed)
+  last_rowed = record.last_heat(rowed else [])
   var heats = List<List<Int>>()
   rows = csv.rows(text, ',')
   for at, row in rows {
@@ -128,7 +136,7 @@ pub fn Schedule.parse(
     if not entered.is_empty() { heats.push(entered) }
   }
 
-  carried = record.carried(rowed)
+  carried = record.carried(rowed else [])
   racing = Set.of(heats.flat_map(heat => heat))
   for entrant, name in entry_list {
     if not racing.has(entrant) and not carried.has(name) { fail ScheduleError.never_races(name) }
@@ -143,6 +151,11 @@ pub fn Schedule.parse(
   prove renumbered.map(heat => heat.map(crew => name_key(crews[crew])))
     == heats.map(heat => heat.map(crew => keys[crew]))
   after_rowed(entry_list, crews, lane_count, renumbered, rowed)
+}
+
+// The heats that were rowed are the record's, or none if there's no record.
+spec fn follows_record(plan: Schedule, rowed: Record?) -> Bool {
+  plan.has_record == (rowed is not none) and plan.rowed == (rowed else [])
 }
 
 // The report lists all but the scratched crews, in their order, and no scratched crew is racing.
@@ -218,7 +231,7 @@ fn after_rowed(
   take crews: List<Text>,
   lane_count: Int,
   take heats: List<List<Int>>,
-  rowed: Record,
+  given: Record?,
 ) -> Schedule {
   proved require every heat in heats {
     heat.size <= lane_count and are_distinct_below(heat, crews.size)
@@ -227,11 +240,12 @@ fn after_rowed(
   proved require are_told_apart(crews) and are_printed_apart(entry_list)
 
   if heats.is_empty() { fail ScheduleError.no_heats }
+  (has_record, rowed) = (given is not none, given else [])
   last_rowed = record.last_heat(rowed)
   if last_rowed > Int.max_value() - heats.size { fail ScheduleError.out_of_numbers }
   sums = record.carried(rowed)
   carried = crews.map(name => sums.get(name) else 0)
-  Schedule { entry_list, crews, lane_count, heats, rowed, last_rowed, carried }
+  Schedule { entry_list, crews, lane_count, heats, has_record, rowed, last_rowed, carried }
 }
 
 // Returns the number that people see for a new heat.
