@@ -1,9 +1,14 @@
 import ./course { Course }
+import ./naming { Roster }
 import ./record { Record, Row }
 import ./river { River }
 
 fn all_race(crew_count: Size, lane_count: Int, heat_count: schedule.HeatCount) -> Schedule {
-  Schedule.all_race(List.filled_by(crew_count, crew => "crew {crew}"), lane_count, heat_count)
+  Schedule.all_race(
+    Roster(List.filled_by(crew_count, crew => "crew {crew}")),
+    lane_count,
+    heat_count,
+  )
 }
 
 // Works out the spread from the spec's words. `lane_of` takes a heat and a position in that heat.
@@ -73,7 +78,7 @@ test "as many heats as lanes leave no spread" {
 
 // The narrow rotation evens out the six full heats, and then costs A 1 ms that lane 7 wouldn't.
 test "a rotation that beats the search is refined, and may then use a spare lane" {
-  plan = Schedule.parse(["A", "B", "C", "D", "E", "F"], 8, "A,B,C,D,E,F\n".repeat(6) + "A")
+  plan = Schedule.parse(Roster(["A", "B", "C", "D", "E", "F"]), 8, "A,B,C,D,E,F\n".repeat(6) + "A")
   penalties: [Milliseconds; 8] = [1, 7760, 2785, 12_130, 692, 4901, 0, 18_878]
   expect draw.spread(plan, penalties, search(plan, penalties, max_shuffles)) > 1
   expect drawn_spread(plan, penalties) == 0
@@ -118,7 +123,7 @@ test "the rules also hold where crews sit out some heats" (
   heats = picks.map(row => copy Set.of(row).keys().first_items(lane_count))
   names = Set.of(heats.flat_map(heat => heat)).map(crew => "{crew}")
   text = heats.map(heat => heat.map(crew => "{crew}").join(",")).join("\n")
-  check_rules(Schedule.parse(names, lane_count, text), costs[..lane_count])
+  check_rules(Schedule.parse(Roster(names), lane_count, text), costs[..lane_count])
 }
 
 // One heat, in which crew "0" lost the first of `losses`, and so on.
@@ -136,7 +141,7 @@ test "the rules hold on top of what's carried, and no one new heat can be drawn 
   heats = picks[..].map(row => Set.of(row).map(crew => "{crew}"))
   rowed = one_rowed_heat(last_rowed, losses)
   names = Set.of(rowed.map(row => row.crew) + heats.flat_map(heat => heat)).keys()
-  plan = Schedule.parse(names, 4, heats.map(heat => heat.join(",")).join("\n"), rowed)
+  plan = Schedule.parse(Roster(names), 4, heats.map(heat => heat.join(",")).join("\n"), rowed)
   check_rules(plan, costs)
 
   lanes = fair_draw(plan, costs, shuffle_limit: 3)
@@ -180,7 +185,7 @@ fn check_equal_shares(
   var rng = random.new(seed)
   text = even_heats(racing, heat_size, heat_size * cycles, edit rng)
   names = Set.of(rowed.map(row => row.crew) + racing).keys()
-  plan = Schedule.parse(names, penalties.size, text, rowed)
+  plan = Schedule.parse(Roster(names), penalties.size, text, rowed)
   check_rules(plan, penalties)
 
   lanes = fair_draw(plan, penalties, shuffle_limit: 3)
@@ -232,21 +237,21 @@ test "whole cycles leave no spread on a full course, even where the search misse
   names = "ABCDEFG".char_list().map(letter => "{letter}")
   rows = ["DAEGBFC", "EACGBFD", "EABCDFG", "CFDBAEG", "DCBGEFA", "DEABFCG", "EGCDFAB"]
   text = rows.map(row => row.char_list().map(letter => "{letter}").join(",")).join("\n")
-  plan = Schedule.parse(names, 7, text)
+  plan = Schedule.parse(Roster(names), 7, text)
   penalties: [Milliseconds; 7] = [822, 1645, 1639, 3036, 1014, 0, 3579]
   expect draw.spread(plan, penalties, search(plan, penalties, max_shuffles)) > 0
   expect drawn_spread(plan, penalties) == 0
 }
 
 test "a draw that the search has already evened out stands" {
-  plan = Schedule.parse(["A", "B", "C"], each(3, 4), "A,B,C\nC,A,B\nB,A,C")
+  plan = Schedule.parse(Roster(["A", "B", "C"]), each(3, 4), "A,B,C\nC,A,B\nB,A,C")
   penalties: [Milliseconds] = [u32(700), 0, 2300, 160][..plan.lane_count]
   expect fair_draw(plan, penalties) == search(plan, penalties, max_shuffles)
   expect fair_draw(plan, penalties) != sharing.taking_turns(plan)
 }
 
 test "an evened-out draw also stands where the crews take turns to sit out" {
-  plan = Schedule.parse(["A", "B", "C", "D"], each(3, 4), "B,A,D\nA,C,B\nD,B,C\nA,D,C")
+  plan = Schedule.parse(Roster(["A", "B", "C", "D"]), each(3, 4), "B,A,D\nA,C,B\nD,B,C\nA,D,C")
   penalties: [Milliseconds] = [u32(700), 0, 2300, 160][..plan.lane_count]
   expect fair_draw(plan, penalties) == search(plan, penalties, max_shuffles)
   expect fair_draw(plan, penalties) != sharing.equal_shares(plan)
@@ -266,7 +271,10 @@ fn regatta(crew_count: Size, heat_size: Int, lane_count: Int, rounds: Int, seed:
   water = River(seed)
   venue = Course { length: 2000, lane_count, boat_speed: 5.0 }
   times = venue.lane_times(position => water.current_at(position))
-  Regatta { plan: Schedule.parse(names, lane_count, text), penalties: course.penalties(times) }
+  Regatta {
+    plan: Schedule.parse(Roster(names), lane_count, text),
+    penalties: course.penalties(times),
+  }
 }
 
 test "32 crews that are mixed afresh in each of four rounds on four lanes have no spread" {

@@ -4,7 +4,7 @@ import csv
 import io
 import system
 import ./course { Course }
-import ./naming
+import ./naming { Roster }
 import ./record { Record }
 import ./recording
 import ./regatta { Current }
@@ -120,9 +120,9 @@ fn read_schedule(options: Options) -> Schedule {
 
   claim if succeeds {
     any read_scratched(entered, typed) returned withdrawn {
-      entered == split_names("--crews", options.crews)
+      entered == Roster(split_names("--crews", options.crews))
         and typed == options.scratch
-        and schedule.leaves_out(result, naming.crew_names(entered), withdrawn)
+        and schedule.leaves_out(result, entered.names, withdrawn)
         and if options.schedule is some(file) {
           any read_text(source) returned text {
             identical(source, file)
@@ -133,29 +133,37 @@ fn read_schedule(options: Options) -> Schedule {
     }
   }
 
-  names = split_names("--crews", options.crews)
-  scratched = read_scratched(names, options.scratch)
+  roster = read_roster(options)
+  scratched = read_scratched(roster, options.scratch)
 
   // The record is read against all the names, since a crew may have rowed before it withdrew.
-  rowed = options.rowed.map(source => read_record(source, names, options.through))
+  rowed = options.rowed.map(source => read_record(source, roster, options.through))
 
   file = options.schedule else {
     heats = options.heats else panic("the options have heats or a schedule")
-    return Schedule.all_race(names, options.lanes, heats, rowed, scratched) catch e {
-      match e {
-        naming.NameError(problem) => fail Refusal { message: problem.message() }
-        schedule.ScheduleError(problem) => fail Refusal { message: problem.message() }
-      }
+    return Schedule.all_race(roster, options.lanes, heats, rowed, scratched) catch e {
+      fail Refusal { message: e.message() }
     }
   }
 
   text = read_text(file)
-  Schedule.parse(names, options.lanes, text, rowed, scratched) catch e {
+  Schedule.parse(roster, options.lanes, text, rowed, scratched) catch e {
     match e {
-      naming.NameError(problem) => fail Refusal { message: problem.message() }
       schedule.ScheduleError(problem) => fail Refusal { message: problem.message() }
       csv.ParseError(problem) => fail Refusal { message: "{file}: {problem}" }
     }
+  }
+}
+
+fn read_roster(options: Options) -> Roster {
+  names = split_names("--crews", options.crews)
+  Roster(names) catch e {
+    // A schedule that can't be opened is reported first, unless another option needs the names.
+    if options.scratch is none and options.rowed is none and options.schedule is some(file) {
+      _ = read_text(file)
+    }
+
+    fail Refusal { message: e.message() }
   }
 }
 
@@ -166,26 +174,24 @@ fn split_names(option: Str, argument: Str) -> List<Text> {
   typed.split(',').map(name => Text(name))
 }
 
-fn read_scratched(names: [Text], option: Text?) -> List<Text> {
+fn read_scratched(roster: Roster, option: Text?) -> List<Text> {
   claim if option is none { succeeds and result.is_empty() }
   claim if succeeds and option is some(given) {
-    result == scratch.named_crews(naming.crew_names(names), split_names("--scratch", given))
+    result == scratch.named_crews(roster.names, split_names("--scratch", given))
   }
 
   typed = option else return []
-  crews = naming.crew_names(names) catch e { fail Refusal { message: e.message() } }
   withdrawn = split_names("--scratch", typed)
-  scratch.named_crews(crews, withdrawn) catch e { fail Refusal { message: e.message() } }
+  scratch.named_crews(roster.names, withdrawn) catch e { fail Refusal { message: e.message() } }
 }
 
-fn read_record(file: cli.File, names: [Text], through: LastHeat?) -> Record {
+fn read_record(file: cli.File, roster: Roster, through: LastHeat?) -> Record {
   claim if succeeds and through is some(last) {
     every row in result { row.heat <= last }
   }
 
-  crews = naming.crew_names(names) catch e { fail Refusal { message: e.message() } }
   text = read_text(file)
-  record.parse(crews, text, through) catch e {
+  record.parse(roster.names, text, through) catch e {
     reason = match e {
       record.RecordError(problem) => problem.message()
       csv.ParseError(problem) => "{problem}"

@@ -1,6 +1,11 @@
 // What a crew's name is, and when two spellings are the same name.
 import unicode
 
+// All the crews, with any scratched ones. Only `new` makes one, so its names have been checked.
+pub type Roster { pub readonly names: List<Text> }
+  claim are_told_apart(@names)
+  claim are_printed_apart(@names)
+
 pub type NameError = no_crews | blank_name | dash_name | same_name(Text)
 
 pub fn NameError.message(self) -> Text {
@@ -13,9 +18,8 @@ pub fn NameError.message(self) -> Text {
 }
 
 // Trims the names, and checks that they tell the crews apart.
-pub fn crew_names(names: [Text]) -> List<Text> {
-  claim if succeeds { result.size == names.size and are_told_apart(result) }
-  claim if succeeds { are_printed_apart(result) }
+pub fn Roster.new(names: [Text]) -> Roster {
+  claim if succeeds { result.names.size == names.size }
 
   if names.is_empty() { fail NameError.no_crews }
   var crews = List<Text>(), seen = Set<Text>()
@@ -31,7 +35,7 @@ pub fn crew_names(names: [Text]) -> List<Text> {
     crews.push(name)
   }
 
-  crews
+  Roster { names: crews }
 }
 
 // Names are compared as the report prints them, since that's all that a crew has to go by.

@@ -1,8 +1,8 @@
-expect crew_names([]) fails :no_crews
-expect crew_names(["Avon", " "]) fails :blank_name
-expect crew_names(["Avon", " - "]) fails :dash_name
-expect crew_names(["Avon-A", "-B"]) succeeds
-expect crew_names(["Åre", "Cam", "åRE "]) fails :same_name("åRE")
+expect Roster([]) fails :no_crews
+expect Roster(["Avon", " "]) fails :blank_name
+expect Roster(["Avon", " - "]) fails :dash_name
+expect Roster(["Avon-A", "-B"]) succeeds
+expect Roster(["Åre", "Cam", "åRE "]) fails :same_name("åRE")
 
 // What's typed, and what a reader sees of it, in lower case. "?" stands for U+FFFD.
 table Piece      | typed: Str | seen: Str {
@@ -37,8 +37,8 @@ test "crews are accepted just when a reader can tell them apart, and from an emp
 ) {
   names = [as_typed(first), as_typed(second)]
   if Set.of(["", "-", as_seen(first), as_seen(second)]).size == 4 {
-    expect crew_names(names) succeeds
+    expect Roster(names) succeeds
   } else {
-    expect crew_names(names) fails _
+    expect Roster(names) fails _
   }
 }

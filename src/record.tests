@@ -76,7 +76,7 @@ test "what's saved is read back exactly, whatever the names" (
   lanes: [Number; 4],
   penalties: [u32; 4],
 ) {
-  names = naming.crew_names([typed[0], "=\"{typed[1]}\r\n'"]) catch _ { return }
+  names = (naming.Roster([typed[0], "=\"{typed[1]}\r\n'"]) catch _ { return }).names
   var rows = Record()
   for heat in Set.of(heats).keys().sorted() {
     for at, lane in Set.of(lanes).keys().sorted().first_items(2) {

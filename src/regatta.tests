@@ -1,3 +1,5 @@
+import ./naming { Roster }
+
 type Lane = Int where 1 <= it <= 4
 
 // In eighths of a meter, from before the start of a 3 m course to past its finish.
@@ -62,7 +64,7 @@ test "there's a draw just when the readings leave no point of any lane too stron
     }
   }
 
-  plan = Schedule.all_race(["Avon"], lane_count, 1)
+  plan = Schedule.all_race(Roster(["Avon"]), lane_count, 1)
   venue = Course { length: 3, lane_count, boat_speed }
   current = Current.measured(Survey.parse(text))
   if is_blocked {
@@ -76,7 +78,7 @@ test "a reading beside the course can block an unmeasured lane between two half 
   readings = Survey.parse("lane,distance,along\n1,0,0\n3,1,0\n3,1.25,-20\n3,1.5,0")
   venue = Course { length: 3, lane_count: 2, boat_speed: 5.0 }
   expect draw_lanes(
-    Schedule.all_race(["Avon"], 2, 1),
+    Schedule.all_race(Roster(["Avon"]), 2, 1),
     venue,
     :measured(readings),
   ) fails :too_strong(1, 1)

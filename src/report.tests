@@ -1,8 +1,8 @@
-import ./naming
+import ./naming { Roster }
 import ./record { Record, Row }
 
 test "a report shows the lanes, the heats, the totals and the spread" {
-  plan = Schedule.parse(["Avon", "Côte d'Or"], 3, "Avon,Côte d'Or\nCôte d'Or,Avon")
+  plan = Schedule.parse(Roster(["Avon", "Côte d'Or"]), 3, "Avon,Côte d'Or\nCôte d'Or,Avon")
   expect render(plan, [61_500, 60_000, 60_020], [1500, 0, 20], [[0, 1], [0, 2]]) == """
     Lane  Time (s)  Penalty (s)
        1    61.500        1.500
@@ -23,12 +23,12 @@ test "a report shows the lanes, the heats, the totals and the spread" {
 }
 
 test "nobody is called lucky if all the totals are equal" {
-  plan = Schedule.all_race(["Avon", "Cam"], 2, 2)
+  plan = Schedule.all_race(Roster(["Avon", "Cam"]), 2, 2)
   expect not render(plan, [1000, 1005], [0, 5], [[0, 1], [1, 0]]).contains("luckiest")
 }
 
 test "a name can't send control characters to the terminal" {
-  text = render(Schedule.all_race(["A\u{1b}[2J"], 1, 1), [1000], [0], [[0]])
+  text = render(Schedule.all_race(Roster(["A\u{1b}[2J"]), 1, 1), [1000], [0], [[0]])
   expect not text.contains("\u{1b}")
 }
 
@@ -89,7 +89,7 @@ fn keeps_its_columns(line: Str) -> Bool {
 // The first crew has rowed, and doesn't race again.
 fn report_for(names: [Text]) -> Text {
   rowed: Record = [Row { heat: 1, lane: 1, crew: names[0], penalty: 1500 }]
-  plan = Schedule.parse(names, 4, names[1..].join(","), rowed)
+  plan = Schedule.parse(Roster(names), 4, names[1..].join(","), rowed)
   penalties: [Milliseconds; 4] = [0, 900, 20, 10]
   render(plan, penalties, penalties, draw.best_rotation(plan, penalties))
 }
@@ -98,7 +98,7 @@ test "in any script, each cell keeps its column, and only right-to-left names br
   signs: [[Sign; 3]; 4],
 ) {
   names = signs[..].map(name => name[..].map(sign => Text(sign.text)).join(""))
-  _ = naming.crew_names(names) catch _ { return }  // They're blank, or two are the same.
+  _ = Roster(names) catch _ { return }  // They're blank, or two are the same.
   shown = report_for(names)
   for line in shown.lines() { expect keeps_its_columns(line) }
   expect shown.contains("\u{200e}")

@@ -1,7 +1,7 @@
 // Who races in each new heat, and what they carry from the heats that have been rowed.
 import csv
 import unicode
-import ./naming { are_printed_apart, are_told_apart, blank_key, name_key, typed_key }
+import ./naming { Roster, are_printed_apart, are_told_apart, blank_key, name_key, typed_key }
 import ./record { Record }
 import ./scratch { is_among, left_in }
 
@@ -66,7 +66,7 @@ pub fn ScheduleError.message(self) -> Text {
 
 // Every crew that isn't scratched races in every heat.
 pub fn Schedule.all_race(
-  names: [Text],
+  roster: Roster,
   lane_count: Int,
   heat_count: HeatCount,
   rowed: Record? = none,
@@ -77,15 +77,15 @@ pub fn Schedule.all_race(
   }
 
   claim if succeeds { counts_just_racers(result) }
-  claim if succeeds { leaves_out(result, naming.crew_names(names), scratched) }
+  claim if succeeds { leaves_out(result, roster.names, scratched) }
   claim if succeeds {
     result.crews == result.entry_list
-      and (not scratched.is_empty() or result.crews.size == names.size)
+      and (not scratched.is_empty() or result.crews.size == roster.names.size)
       and result.heats.size == heat_count
       and every heat in result.heats { heat == range_list(0, result.crews.size) }
   }
 
-  crews = scratch.still_entered(names, scratched)
+  crews = scratch.still_entered(roster, scratched)
   if crews.is_empty() { fail ScheduleError.no_heats_left }
   if crews.size > lane_count { fail ScheduleError.too_few_lanes(crews.size, lane_count) }
   everyone = List.filled_by(crews.size, crew => Int(crew))
@@ -97,7 +97,7 @@ pub fn Schedule.all_race(
 // Reads CSV with a row of crews' names for each heat. Blank cells and blank rows are passed over,
 // since a spreadsheet pads its shorter rows. A scratched crew's cell counts as blank.
 pub fn Schedule.parse(
-  names: [Text],
+  roster: Roster,
   lane_count: Int,
   text: Str,
   rowed: Record? = none,
@@ -108,10 +108,10 @@ pub fn Schedule.parse(
   }
 
   claim if succeeds { counts_just_racers(result) }
-  claim if succeeds { leaves_out(result, naming.crew_names(names), scratched) }
+  claim if succeeds { leaves_out(result, roster.names, scratched) }
   claim if succeeds { follows_rows(result, csv.rows(text, ','), scratched) }
 
-  entry_list = scratch.still_entered(names, scratched)
+  entry_list = scratch.still_entered(roster, scratched)
   struck = scratch.keys_of(scratched)
   keys = entry_list.map(name => name_key(name))
   last_rowed = record.last_heat(rowed else [])

@@ -1,19 +1,23 @@
 test "every crew races in every heat" {
-  plan = Schedule.all_race([" Avon", "Cam "], 3, 2)
+  plan = Schedule.all_race(Roster([" Avon", "Cam "]), 3, 2)
   expect plan.crews == ["Avon", "Cam"]
   expect plan.heats == [[0, 1], [0, 1]]
 }
 
-expect Schedule.all_race(["Avon", "Cam", "Dee"], 2, 1) fails :too_few_lanes(3, 2)
+expect Schedule.all_race(Roster(["Avon", "Cam", "Dee"]), 2, 1) fails :too_few_lanes(3, 2)
 
-fn two_lanes(text: Str) -> Schedule { Schedule.parse(["Avon", "Cam", "Dee"], 2, text) }
+fn two_lanes(text: Str) -> Schedule { Schedule.parse(Roster(["Avon", "Cam", "Dee"]), 2, text) }
 
 test "a schedule has a row for each heat, and its blanks are passed over" {
   expect two_lanes("Dee, avon\r\n,,\r\n\r\n\"Cam\",,\r\nCam,Dee").heats == [[2, 0], [1], [1, 2]]
 }
 
 test "a schedule's names are read as they look" {
-  plan = Schedule.parse(["Avon A", "Cam"], 2, "Avon\u{a0}A,\u{200b}\n\u{feff}Cam,Avon  A\u{200e}")
+  plan = Schedule.parse(
+    Roster(["Avon A", "Cam"]),
+    2,
+    "Avon\u{a0}A,\u{200b}\n\u{feff}Cam,Avon  A\u{200e}",
+  )
   expect plan.heats == [[0], [1, 0]]
 }
 
@@ -25,7 +29,7 @@ expect two_lanes("") fails ScheduleError.never_races("Avon")
 
 fn after(rows: Str, text: Str) -> Schedule {
   names: List<Text> = ["Avon", "Cam", "Dee", "Exe"]
-  Schedule.parse(names, 3, text, record.parse(names, "heat,lane,crew,penalty\n{rows}"))
+  Schedule.parse(Roster(names), 3, text, record.parse(names, "heat,lane,crew,penalty\n{rows}"))
 }
 
 const rowed_rows = "2,1,Avon,0\n2,9,Cam,1.5\n5,1,Cam,0.25\n5,2,Exe,30"
@@ -48,7 +52,7 @@ test "the heats' numbers can run out, but don't overflow" {
 }
 
 fn without_cam(text: Str) -> Schedule {
-  Schedule.parse(["Avon", "Cam", "Dee", "Exe"], 2, text, scratched: ["Cam"])
+  Schedule.parse(Roster(["Avon", "Cam", "Dee", "Exe"]), 2, text, scratched: ["Cam"])
 }
 
 test "a scratched crew's cells count as blank, however many there are" {
@@ -60,4 +64,3 @@ expect without_cam("Avon,Dee\nExe") succeeds
 expect without_cam("Cam\nAvon,Cam,Dee,Exe") fails ScheduleError.crowded_heat(0, 3, 2)
 expect without_cam("Cam\nAvon,Dee\nCam,Fal") fails ScheduleError.unknown_crew(1, "Fal")
 expect without_cam("Avon,Cam\nExe") fails ScheduleError.never_races("Dee")
-expect Schedule.all_race(["Avon", "Cam", "cam"], 3, 1, scratched: ["Cam"]) fails :same_name("cam")

@@ -1,6 +1,6 @@
 // Which crews have withdrawn, and who is left without them.
 import unicode
-import ./naming { blank_key, name_key, typed_key }
+import ./naming { Roster, blank_key, name_key, typed_key }
 
 pub type ScratchError = blank_name | named_twice(Text) | unknown_crew(Text)
 
@@ -107,24 +107,14 @@ pub fn keys_of(names: [Text]) -> Set<Text> {
   Set.of(names.map(name => name_key(name)))
 }
 
-// Checks all the crews' names, and returns those that aren't scratched.
-pub fn still_entered(names: [Text], scratched: [Text]) -> List<Text> {
-  claim if succeeds {
-    naming.are_told_apart(result) and naming.are_printed_apart(result)
-  }
+// Returns the crews that aren't scratched.
+pub fn still_entered(roster: Roster, scratched: [Text]) -> List<Text> {
+  claim naming.are_told_apart(result) and naming.are_printed_apart(result)
+  claim result == roster.names.filter(crew => not is_among(name_key(crew), scratched))
+  claim every crew in scratched { not result.has(crew) }
+  claim if scratched.is_empty() { result.size == roster.names.size }
 
-  claim if succeeds {
-    naming.crew_names(names) succeeds
-      and result == naming.crew_names(names).filter(crew => not is_among(name_key(crew), scratched))
-  }
-
-  claim if succeeds {
-    every crew in scratched { not result.has(crew) }
-  }
-
-  claim if succeeds and scratched.is_empty() { result.size == names.size }
-
-  crews = naming.crew_names(names)
+  crews = roster.names
   struck = keys_of(scratched)
   proof filter_same(
     crews,

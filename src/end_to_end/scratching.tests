@@ -253,6 +253,14 @@ test "a bad --scratch is refused, and nothing is saved" with scenarios {
   })
 }
 
+test "--crews is checked with the scratched crews in it" with scenarios {
+  with_tool(() => {
+    expect run_command(
+      "--length 500 --lanes 3 --heats 1 --seed 1 --crews Avon,Cam,cam --scratch Cam"
+    ) == refused(`two crews are called "cam"`)
+  })
+}
+
 test "a schedule with only scratched crews is refused" with scenarios {
   with_tool(() => {
     write_file("rowed.csv", "heat,lane,crew,penalty\n1,1,A,0\n")
