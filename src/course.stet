@@ -17,11 +17,13 @@ pub data Course { length: Meters, lane_count: LaneCount, boat_speed: Speed }
 
 pub type CourseError = too_strong(lane: Int, distance: Int) | too_slow(lane: Int)
 
-pub fn CourseError.message(self) -> Text {
-  match self {
-    :too_strong(lane, distance) =>
-      "lane {lane + 1} can't be rowed: at {distance} m, the current is too strong for the boat"
-    :too_slow(lane) => "lane {lane + 1} takes over 49 days to row, which is too long to count"
+pub CourseError is Shown {
+  fn text(self) -> Text {
+    match self {
+      :too_strong(lane, distance) =>
+        "lane {lane + 1} can't be rowed: at {distance} m, the current is too strong for the boat"
+      :too_slow(lane) => "lane {lane + 1} takes over 49 days to row, which is too long to count"
+    }
   }
 }
 

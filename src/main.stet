@@ -45,8 +45,15 @@ Options is cli.Cli {
 claim never uses Clock
 claim never uses Random
 
-// Why no draw can be made from the input, in words for the organizer.
+// Whatever `run` fails with is a reason to refuse the input, and is shown in words for the
+// organizer. This is for the reasons that no other module has words for.
 type Refusal { message: Text }
+
+Refusal is Shown {
+  fn text(self) -> Text { @message }
+}
+
+fn refusal_of(file: cli.File, reason: Str) -> Refusal { Refusal { message: "{file}: {reason}" } }
 
 // What a run prints, and what it saves if it's asked to.
 data Output { report: Text, record: Text? }
@@ -84,10 +91,7 @@ fn run(options: Options) -> Output {
   plan = read_schedule(options)
   current = read_current(options.readings, options.seed)
   venue = Course { length: options.length, lane_count: options.lanes, boat_speed: options.speed }
-  outcome = regatta.draw_lanes(plan, venue, current) catch e {
-    fail Refusal { message: e.message() }
-  }
-
+  outcome = regatta.draw_lanes(plan, venue, current)
   if options.save is none { return Output { report: outcome.report, record: none } }
   rows = recording.record_of(plan, outcome.penalties, outcome.lanes)
   Output { report: outcome.report, record: record.to_csv(rows) }
@@ -141,17 +145,12 @@ fn read_schedule(options: Options) -> Schedule {
 
   file = options.schedule else {
     heats = options.heats else panic("the options have heats or a schedule")
-    return Schedule.all_race(roster, options.lanes, heats, rowed, scratched) catch e {
-      fail Refusal { message: e.message() }
-    }
+    return Schedule.all_race(roster, options.lanes, heats, rowed, scratched)
   }
 
   text = read_text(file)
-  Schedule.parse(roster, options.lanes, text, rowed, scratched) catch e {
-    match e {
-      schedule.ScheduleError(problem) => fail Refusal { message: problem.message() }
-      csv.ParseError(problem) => fail Refusal { message: "{file}: {problem}" }
-    }
+  Schedule.parse(roster, options.lanes, text, rowed, scratched) catch csv.ParseError(e) {
+    fail refusal_of(file, "{e}")
   }
 }
 
@@ -163,7 +162,7 @@ fn read_roster(options: Options) -> Roster {
       _ = read_text(file)
     }
 
-    fail Refusal { message: e.message() }
+    fail e
   }
 }
 
@@ -181,8 +180,7 @@ fn read_scratched(roster: Roster, option: Text?) -> List<Text> {
   }
 
   typed = option else return []
-  withdrawn = split_names("--scratch", typed)
-  scratch.named_crews(roster.names, withdrawn) catch e { fail Refusal { message: e.message() } }
+  scratch.named_crews(roster.names, split_names("--scratch", typed))
 }
 
 fn read_record(file: cli.File, roster: Roster, through: LastHeat?) -> Record {
@@ -191,14 +189,7 @@ fn read_record(file: cli.File, roster: Roster, through: LastHeat?) -> Record {
   }
 
   text = read_text(file)
-  record.parse(roster.names, text, through) catch e {
-    reason = match e {
-      record.RecordError(problem) => problem.message()
-      csv.ParseError(problem) => "{problem}"
-    }
-
-    fail Refusal { message: "{file}: {reason}" }
-  }
+  record.parse(roster.names, text, through) catch e { fail refusal_of(file, "{e}") }
 }
 
 // This isn't given the other options, so that the crews can't affect the current.
@@ -219,14 +210,7 @@ fn read_current(readings: cli.File?, seed: u64?) -> Current {
 
 fn read_survey(file: cli.File) -> Survey {
   text = read_text(file)
-  Survey.parse(text) catch e {
-    reason = match e {
-      survey.SurveyError(problem) => problem.message()
-      csv.ParseError(problem) => "{problem}"
-    }
-
-    fail Refusal { message: "{file}: {reason}" }
-  }
+  Survey.parse(text) catch e { fail refusal_of(file, "{e}") }
 }
 
 fn read_text(file: cli.File) -> Text {
@@ -284,7 +268,8 @@ fn main() -> u8 {
 
   options = cli.read<Options>("fairlanes", reject_repeats: true) catch e { return cli.report(e) }
   output = run(options) catch e {
-    return io.report(2, "fairlanes: {system.unquoted_line(e.message)}")
+    reason: Text = "{e}"
+    return io.report(2, "fairlanes: {system.unquoted_line(reason)}")
   }
 
   if options.save is some(file) {

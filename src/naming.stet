@@ -8,12 +8,14 @@ pub type Roster { pub readonly names: List<Text> }
 
 pub type NameError = no_crews | blank_name | dash_name | same_name(Text)
 
-pub fn NameError.message(self) -> Text {
-  match self {
-    :no_crews => "there are no crews"
-    :blank_name => "a crew's name is blank"
-    :dash_name => "a crew can't be called \"-\", which stands for an empty lane"
-    :same_name(name) => "two crews are called \"{name}\""
+pub NameError is Shown {
+  fn text(self) -> Text {
+    match self {
+      :no_crews => "there are no crews"
+      :blank_name => "a crew's name is blank"
+      :dash_name => "a crew can't be called \"-\", which stands for an empty lane"
+      :same_name(name) => "two crews are called \"{name}\""
+    }
   }
 }
 

@@ -25,20 +25,22 @@ pub type RecordError =
   | crew_twice(row: Int, heat: Int, name: Text)
   | lane_twice(row: Int, heat: Int, lane: Int)
 
-pub fn RecordError.message(self) -> Text {
-  match self {
-    :missing_column(name) => "the column \"{name}\" is missing"
-    :unknown_column(name) => "the column \"{name}\" isn't heat, lane, crew or penalty"
-    :repeated_column(name) => "the column \"{name}\" is there twice"
-    :stray_cell(row, cell) => "row {row}: \"{cell}\" is in a column that has no name"
-    :bad_number(
-      row, column, cell,
-    ) => "row {row}: the {column} \"{cell}\" isn't a whole number from 1"
-      + if is_too_large(cell) { " to {Int.max_value()}" } else { "" }
-    :bad_penalty(row, cell) => "row {row}: the penalty \"{cell}\" {penalty_fault(cell)}"
-    :unknown_crew(row, name) => "row {row}: \"{name}\" isn't one of the crews"
-    :crew_twice(row, heat, name) => "row {row}: heat {heat} has the crew \"{name}\" twice"
-    :lane_twice(row, heat, lane) => "row {row}: heat {heat} has lane {lane} twice"
+pub RecordError is Shown {
+  fn text(self) -> Text {
+    match self {
+      :missing_column(name) => "the column \"{name}\" is missing"
+      :unknown_column(name) => "the column \"{name}\" isn't heat, lane, crew or penalty"
+      :repeated_column(name) => "the column \"{name}\" is there twice"
+      :stray_cell(row, cell) => "row {row}: \"{cell}\" is in a column that has no name"
+      :bad_number(
+        row, column, cell,
+      ) => "row {row}: the {column} \"{cell}\" isn't a whole number from 1"
+        + if is_too_large(cell) { " to {Int.max_value()}" } else { "" }
+      :bad_penalty(row, cell) => "row {row}: the penalty \"{cell}\" {penalty_fault(cell)}"
+      :unknown_crew(row, name) => "row {row}: \"{name}\" isn't one of the crews"
+      :crew_twice(row, heat, name) => "row {row}: heat {heat} has the crew \"{name}\" twice"
+      :lane_twice(row, heat, lane) => "row {row}: heat {heat} has lane {lane} twice"
+    }
   }
 }
 

@@ -3,7 +3,7 @@ const crews: List<Text> = ["Avon", "Cam", "Dee"]
 fn with_header(rows: Str) -> Record { parse(crews, "heat,lane,crew,penalty\n{rows}") }
 
 fn refusal(text: Str) -> Text {
-  _ = parse(crews, text) catch RecordError(problem) { return problem.message() }
+  _ = parse(crews, text) catch RecordError(problem) { return "{problem}" }
   "accepted"
 }
 

@@ -48,19 +48,21 @@ pub type ScheduleError =
   | no_heats_left
   | out_of_numbers
 
-pub fn ScheduleError.message(self) -> Text {
-  match self {
-    :too_few_lanes(crew_count, lane_count) =>
-      "{crew_count} crews can't all race in {lane_count.with_noun("lane", "lanes")}, "
-        + "so say who races in each heat with --schedule"
-    :unknown_crew(heat, name) => "heat {heat + 1} has \"{name}\", which isn't one of the crews"
-    :entered_twice(heat, name) => "heat {heat + 1} has \"{name}\" twice"
-    :crowded_heat(heat, crew_count, lane_count) =>
-      "heat {heat + 1} has {crew_count} crews for {lane_count.with_noun("lane", "lanes")}"
-    :never_races(name) => "\"{name}\" isn't in any heat"
-    :no_heats => "the schedule has no new heats"
-    :no_heats_left => "there's no heat left to draw after --scratch"
-    :out_of_numbers => "a heat can't be numbered above {Int.max_value()}"
+pub ScheduleError is Shown {
+  fn text(self) -> Text {
+    match self {
+      :too_few_lanes(crew_count, lane_count) =>
+        "{crew_count} crews can't all race in {lane_count.with_noun("lane", "lanes")}, "
+          + "so say who races in each heat with --schedule"
+      :unknown_crew(heat, name) => "heat {heat + 1} has \"{name}\", which isn't one of the crews"
+      :entered_twice(heat, name) => "heat {heat + 1} has \"{name}\" twice"
+      :crowded_heat(heat, crew_count, lane_count) =>
+        "heat {heat + 1} has {crew_count} crews for {lane_count.with_noun("lane", "lanes")}"
+      :never_races(name) => "\"{name}\" isn't in any heat"
+      :no_heats => "the schedule has no new heats"
+      :no_heats_left => "there's no heat left to draw after --scratch"
+      :out_of_numbers => "a heat can't be numbered above {Int.max_value()}"
+    }
   }
 }
 

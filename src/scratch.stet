@@ -4,11 +4,13 @@ import ./naming { Roster, blank_key, name_key, typed_key }
 
 pub type ScratchError = blank_name | named_twice(Text) | unknown_crew(Text)
 
-pub fn ScratchError.message(self) -> Text {
-  match self {
-    :blank_name => "--scratch has a blank name"
-    :named_twice(name) => "--scratch has \"{name}\" twice"
-    :unknown_crew(name) => "--scratch has \"{name}\", which isn't one of the crews"
+pub ScratchError is Shown {
+  fn text(self) -> Text {
+    match self {
+      :blank_name => "--scratch has a blank name"
+      :named_twice(name) => "--scratch has \"{name}\" twice"
+      :unknown_crew(name) => "--scratch has \"{name}\", which isn't one of the crews"
+    }
   }
 }
 

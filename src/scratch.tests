@@ -10,7 +10,7 @@ expect named_crews(crews, ["Cam", " Avon"]) fails :unknown_crew("Avon")
 expect named_crews(crews, ["-"]) fails :unknown_crew("-")
 
 fn answer(names: [Text]) -> Text {
-  scratched = named_crews(crews, names) catch e { return e.message() }
+  scratched = named_crews(crews, names) catch e { return "{e}" }
   scratched.join(",")
 }
 

@@ -39,15 +39,17 @@ pub table Fault | words: Str {
   not_finite    | "has to be a finite number"
 }
 
-pub fn SurveyError.message(self) -> Text {
-  match self {
-    :no_readings => "there are no readings"
-    :unknown_column(name) => "the column \"{name}\" isn't lane, distance, along or across"
-    :repeated_column(line) => "two columns have the same name, on line {line}"
-    :missing_column(line, name) => "{name}: there's no column with this name, on line {line}"
-    :stray_cell(line, cell) => "\"{cell}\" is in a column that has no name, on line {line}"
-    :bad_cell(line, column, fault) => "{column}: {fault.words}, on line {line}"
-    :repeated(lane, distance) => "lane {lane} has two readings at {distance} m"
+pub SurveyError is Shown {
+  fn text(self) -> Text {
+    match self {
+      :no_readings => "there are no readings"
+      :unknown_column(name) => "the column \"{name}\" isn't lane, distance, along or across"
+      :repeated_column(line) => "two columns have the same name, on line {line}"
+      :missing_column(line, name) => "{name}: there's no column with this name, on line {line}"
+      :stray_cell(line, cell) => "\"{cell}\" is in a column that has no name, on line {line}"
+      :bad_cell(line, column, fault) => "{column}: {fault.words}, on line {line}"
+      :repeated(lane, distance) => "lane {lane} has two readings at {distance} m"
+    }
   }
 }
 

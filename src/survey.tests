@@ -109,13 +109,7 @@ test "blank rows and unnamed empty columns change no reading, and hide no mistak
 }
 
 fn refusal_of(text: Str) -> Text {
-  _ = Survey.parse(text) catch e {
-    return match e {
-      SurveyError(problem) => problem.message()
-      csv.ParseError(problem) => "{problem}"
-    }
-  }
-
+  _ = Survey.parse(text) catch e { return "{e}" }
   "none"
 }
 
