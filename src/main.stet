@@ -7,7 +7,7 @@ import ./course { Course }
 import ./naming { Roster }
 import ./record { Record }
 import ./recording
-import ./regatta { Current }
+import ./regatta { Current, Outcome }
 import ./river { River }
 import ./schedule { Schedule }
 import ./scratch
@@ -55,8 +55,8 @@ Refusal is Shown {
 
 fn refusal_of(file: cli.File, reason: Str) -> Refusal { Refusal { message: "{file}: {reason}" } }
 
-// What a run prints, and what it saves if it's asked to.
-data Output { report: Text, record: Text? }
+// The heats that were read, and their draw.
+data Output { plan: Schedule, outcome: Outcome }
 
 fn run(options: Options) -> Output {
   claim if succeeds {
@@ -66,24 +66,12 @@ fn run(options: Options) -> Output {
           and identical(readings, options.readings)
           and seed == options.seed
           and plan.lane_count == options.lanes
-          and {
-            outcome = regatta.draw_lanes(
-              plan,
-              Course {
-                length: options.length,
-                lane_count: options.lanes,
-                boat_speed: options.speed,
-              },
-              current,
-            )
-            result.report == outcome.report
-              and if options.save is none {
-                result.record is none
-              } else {
-                result.record
-                  == record.to_csv(recording.record_of(plan, outcome.penalties, outcome.lanes))
-              }
-          }
+          and identical(result.plan, plan)
+          and result.outcome == regatta.draw_lanes(
+            plan,
+            Course { length: options.length, lane_count: options.lanes, boat_speed: options.speed },
+            current,
+          )
       }
     }
   }
@@ -92,9 +80,7 @@ fn run(options: Options) -> Output {
   current = read_current(options.readings, options.seed)
   venue = Course { length: options.length, lane_count: options.lanes, boat_speed: options.speed }
   outcome = regatta.draw_lanes(plan, venue, current)
-  if options.save is none { return Output { report: outcome.report, record: none } }
-  rows = recording.record_of(plan, outcome.penalties, outcome.lanes)
-  Output { report: outcome.report, record: record.to_csv(rows) }
+  Output { plan, outcome }
 }
 
 fn read_schedule(options: Options) -> Schedule {
@@ -245,14 +231,21 @@ fn main() -> u8 {
   claim never uses Stdout except [cli.read, cli.report, io.with_stdout]
   claim before io.with_stdout(_) { run returned _ }
   claim if run returned _ and result == 0 {
-    any run(_) returned output { io.printed() == output.report.bytes }
+    any run(_) returned output { io.printed() == output.outcome.report.bytes }
   }
 
   // Only a run that isn't refused writes anything, and then it's that run's record, before the
   // report.
   claim never uses files except [files.read, save_record]
   claim before save_record(_, text) {
-    any run(_) returned output { output.record == text }
+    any run(_) returned output {
+      Output { plan, outcome } = output
+      text == record.to_csv(recording.record_of(plan, outcome.penalties, outcome.lanes))
+    }
+  }
+
+  claim before save_record(_, _) {
+    any run(options) returned _ { options.save is not none }
   }
 
   claim before io.with_stdout(_) {
@@ -267,13 +260,14 @@ fn main() -> u8 {
   }
 
   options = cli.read<Options>("fairlanes", reject_repeats: true) catch e { return cli.report(e) }
-  output = run(options) catch e {
+  Output { plan, outcome } = run(options) catch e {
     reason: Text = "{e}"
     return io.report(2, "fairlanes: {system.unquoted_line(reason)}")
   }
 
   if options.save is some(file) {
-    save_record(file.path(), output.record else panic("a run with --save has a record")) catch e {
+    text = record.to_csv(recording.record_of(plan, outcome.penalties, outcome.lanes))
+    save_record(file.path(), text) catch e {
       if e.reason is :exists {
         return io.report(2, "fairlanes: {file} already exists, and --save never overwrites")
       }
@@ -282,7 +276,7 @@ fn main() -> u8 {
     }
   }
 
-  io.with_stdout(print => print(output.report)) catch e {
+  io.with_stdout(print => print(outcome.report)) catch e {
     if options.save is some(file) {
       return io.report(3, "fairlanes: {file} was saved, but the output is incomplete: {e}")
     }
