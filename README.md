@@ -1,10 +1,13 @@
 # fairlanes
 
-Draws lanes for a rowing regatta so that an uneven current costs each crew about the same. It works
-out how much time each lane loses to the fastest, and then matches crews to lanes, heat by heat, so
-that their total penalties even out.
+fairlanes draws the lanes for a rowing regatta so that an uneven current costs each crew about the
+same. It's a command for the regatta's organizer. It works out each lane's *penalty*, which is the
+time that it loses to the fastest lane. It then gives the crews their lanes, heat by heat, so that
+their total penalties even out.
 
-Build it with `stet build -o fairlanes`, and run it:
+## Making a draw
+Build the program with `stet build -o fairlanes`. Then give it the course's length in whole meters,
+the number of lanes, the crews, the number of heats, and a seed from which it makes up a river:
 
     $ ./fairlanes --length 2000 --lanes 4 --crews Avon,Cam,Dee,Exe --heats 3 --seed 2
     Lane  Time (s)  Penalty (s)
@@ -26,20 +29,11 @@ Build it with `stet build -o fairlanes`, and run it:
 
     Spread: 0.002 s (a simple rotation gives 2.604 s)
 
-`--length` is in whole meters, and `--speed` is a boat's speed in still water, 5 m/s by default. A
-`-` in the draw is an empty lane. Names and files have to be in UTF-8. It exits with 2 if the input
-is refused, and with 3 if the report or a record couldn't be written. If its reader stops early, as
-`head` does, it may end quietly with 141.
+The report shows what each lane costs, who rows where, and what each crew loses in all. A `-` in the
+draw is an empty lane. The *spread* is the gap between the luckiest crew's total and the unluckiest
+crew's, and the last line compares it with simply rotating the crews through the lanes.
 
-In a simple rotation, heat 1's crews take lanes 1, 2, 3 and so on, in the order that they're listed
-for the heat. Each later heat starts one lane further on, and wraps around. There are two: one goes
-through all the lanes, and the other through just as many as the largest heat has crews. The last
-line gives the smaller of their spreads.
-
-In the tables, a right-to-left name has an invisible left-to-right mark (U+200E) on each side, and so
-does a name with Arabic digits. No other cell is marked. The marks keep every cell in its column,
-whether a viewer such as a browser takes each line as left-to-right or goes by its first letter. A
-name that's copied with its marks still matches its crew.
+The boats row at 5 m/s in still water, unless you give another `--speed`.
 
 ## Your own heats and readings
 With `--heats N`, every crew races in every heat. Otherwise, `--schedule` names a CSV file with a
@@ -64,12 +58,6 @@ reading or the last measured lane, it stays the same.
     printf '%s\n' lane,distance,along 1,0,0.10 1,1000,0.20 3,0,0.30 3,1000,0.25 > river.csv
     ./fairlanes --length 1000 --lanes 3 --crews Avon,Cam,Dee,Exe,Fal,Ouse \
       --schedule heats.csv --readings river.csv
-
-A lane's time comes from the current at every half meter, and not from what lies between. So it can
-be a few milliseconds out where the current changes sharply, and far more where it nearly stops the
-boat. On 2,000 m of still water with readings of 0, -4.99 and 0 m/s at 990, 1,000 and 1,010 m, it's
-444.289 s, where the exact time is 420.908 s. A lane that takes over 4,294,967.295 s, which is
-between 49 and 50 days, is refused.
 
 ## Round by round
 `--save` also writes a record of the draw, to a path that mustn't exist yet. `--rowed` reads one,
@@ -122,89 +110,60 @@ the same `--crews` and `--scratch` serve all day.
 Heats that a crew rowed before it withdrew stay as they were, in a saved record and in the numbering.
 
 ## What's proved
-These hold for any run that finishes, and they start from the input as it was read. It isn't proved
-that the input is read correctly, that valid input is accepted, or that a run ends without a panic.
+These hold for every run that finishes. They start from the input as it was read, and from the current
+and the lanes' times as they were worked out. A heat here is a new one, and not one already rowed.
 
-**The draw**
-
-Here a heat is a new heat, and the spread is among the crews that are in one.
-- In every heat, each racing crew gets exactly one lane, and no lane gets two crews.
-- The spread is never worse than that of either simple rotation.
-- A rotation with no spread is itself the draw. If both have none, it's the one through all the
-  lanes.
-- When every heat has the same number of crews, K, and every racing crew is in the same number of
-  heats, a multiple of K, the spread is no larger than they carried in. Without `--rowed` that's 0,
-  on a full course or with lanes spare. That such a draw is finished, and soon, is only tested.
-- No one heat can be redrawn to make the spread smaller. Redrawing several at once may do better.
-- A crew's total is its penalties in the record plus those of its new lanes. The spread is the
-  largest total less the smallest.
-
-**Scratching**
-
-Which spellings count as the same name is only tested.
-- No scratched crew is in a new heat or has a line in the crew table. Every other crew has a line.
-- Every other crew races in just the heats that it was down for. With a schedule, the new heats are
-  the rows that have anyone left, and both the rows and their crews keep their order.
-- No draw is made if a name in `--scratch` is blank, repeated or missing from `--crews`, or if a name
-  in either isn't UTF-8.
-- The names scratch the same crews in any order. That a refusal's words are the same too is only
-  tested.
-
-**The record**
-
-These are about a record's rows. Writing them as CSV and reading them back is only tested.
-- A new record begins with the rowed heats' rows as they were read. Each row after those is for a new
-  heat, and has a crew, the lane that it was drawn in and that lane's penalty.
-- Each crew's penalties in the new record add up to its total, to the millisecond.
-- No row after `--through`'s heat is kept. That all the others are kept is only tested.
-- Nothing is written unless a draw was made, and with `--save` no report is printed unless the
-  record was saved.
-- The record only goes to a path that was free when the save began, and if the save fails, the
-  program tries to remove it. A file that another program puts there during the save can be lost.
-
-**The lanes**
-- Given the lanes' times, a lane's penalty is the time that it loses to the fastest.
-- The lanes' times and penalties depend only on the course, the boat's speed, and the seed or the
-  readings. The crews, their order and the heats make no difference.
-- No draw is made unless the boat can hold its lane and make headway at each point that's checked.
-  Those are every half meter of every lane, and the points level with the lane's readings. Finding
-  those readings, the current at each point, and that the water in between can be rowed are only
-  tested.
-- At those points, no boat gets through a head or cross current that's faster than it is. That's
-  proved for boats of 0.001 to 1,000 m/s and currents up to 1,000 m/s, to within a billionth of a m/s.
-
-**The report**
-- The tables show each lane's time and penalty, each racing crew in its own lane and no other, and a
-  `-` in just the empty lanes.
-- Direction marks are all that's added to a table for right-to-left names. Where they go, and that the
-  cells then keep their columns, is only tested.
-- The crew table shows each crew's total, and with `--rowed` what it carries. It marks the luckiest,
-  the unluckiest and those not racing.
-- No two crews' names are printed as the same text, and none as a `-` or an empty cell. That names
-  which differ only in spaces or invisible characters are refused too is only tested.
-- The last line's figures are that draw's spread and the smaller of the two rotations' spreads.
-- Apart from `--help`, a run that exits with 0 prints that report and nothing else. If the input is
-  refused, no part of a report is printed.
-- The same crews and heats, listed in the same order, always give the same report for the same
-  record, course, speed and current. The program never reads the clock or the system's random
-  numbers.
+- **Lanes.** In every heat, each racing crew gets exactly one lane, and no lane gets two crews.
+- **Fairness.** The spread is never worse than either simple rotation's, and redrawing any one heat
+  can't make it smaller. If every heat has K crews, and every racing crew is in the same number of
+  heats, a multiple of K, the spread is no larger than they carried in. Without `--rowed`, that's 0.
+- **Penalties.** A lane's penalty is the time that it loses to the fastest, whoever the crews are and
+  however they're ordered. No draw is made unless the boat can row at every half meter of every lane.
+- **The report.** Its tables and last line show that draw, its totals and its spread. No two crews
+  are printed as the same text. The same input always gives the same report, and refused input gives
+  none.
+- **Scratching.** A scratched crew gets no lane, and every other crew races in just the heats that it
+  was down for. The order of the names in `--scratch` doesn't change who is scratched.
+- **The record.** Its rows are the rowed ones as they were read, and then the new draw's, and each
+  racing crew's penalties add up to its total. It's saved only after a draw, and only to a path that
+  was free when the save began. With `--save`, no report is printed until it's saved.
 
 ## What's only tested
-- Reading the options, the crews' names and the three kinds of file. That includes that blank rows
-  and unnamed empty columns in the readings change nothing.
-- That `--scratch` gives the very report and new rows that striking the names out by hand does, and
-  that a run with no heat left is refused.
-- That a saved record is in order, has one row for each crew in each heat, and reads back exactly.
-- What a failing disk, a power cut or a second run that saves to the same path leaves, and the exit
-  codes for those.
-- The current that a seed or the readings give at each point, and the lanes' times.
-- That valid input is accepted, so that no good `--scratch` or rowable lane is refused by mistake.
-- That the tables are lined up, and that a seed's draw stays the same from one version to the next.
-- How near the whole search comes to the best draw. It finds the best one in the cases tested, which
-  are up to four crews in three heats, and 16 regattas of 12 crews on 6 lanes in two or three rounds.
-  Another 24, of 6 to 24 crews, are held to the spreads that it reaches today. It can miss the best
-  draw, with or without lanes to spare. In larger regattas it often does, sometimes by over a second.
+- The options, the names and the three kinds of file are read correctly, and valid input is accepted.
+  That includes which spellings count as one name, and which rows and cells count as blank.
+- The current that a seed or the readings give is right, and so are the lanes' times. A reading that's
+  too strong to row is found even if it lies between two half meters.
+- A run finishes, and soon. Indexes and arithmetic are checked as it goes, so a slip there would stop
+  it and not print a wrong draw.
+- The draw is the best possible one in the small regattas that are tested. In larger ones the search
+  often misses the best, sometimes by over a second.
+- `--scratch` gives the report that striking the names out by hand does, and `--through` keeps all the
+  heats up to its number.
+- A saved record is in order and reads back exactly. A failing disk, a power cut or a second run never
+  leaves part of one at its path.
+- The tables line up in any script, and a seed's draw stays the same from one version to the next.
 
-## What's checked as it runs
-- The options' ranges, and that a reading's numbers are finite. Bad input is refused.
-- Indexes and integer arithmetic. A slip there stops the run, and doesn't print a wrong draw.
+## Fine points
+**Exit codes.** The program exits with 2 if the input is refused, and with 3 if the report or a record
+couldn't be written. If its reader stops early, as `head` does, it may end quietly with 141. Names and
+files that aren't in UTF-8 are refused.
+
+**The simple rotations.** In a simple rotation, heat 1's crews take lanes 1, 2, 3 and so on, in the
+order that they're listed for the heat. Each later heat starts one lane further on, and wraps around.
+There are two: one goes through all the lanes, and the other through just as many as the largest heat
+has crews. The last line gives the smaller of their spreads. A rotation with no spread is itself the
+draw, and if both have none, it's the one through all the lanes.
+
+**Direction marks.** In the tables, a right-to-left name has an invisible left-to-right mark (U+200E)
+on each side, and so does a name with Arabic digits. No other cell is marked. The marks keep every
+cell in its column, whether a viewer such as a browser takes each line as left-to-right or goes by its
+first letter. A name that's copied with its marks still matches its crew.
+
+**The timing's limits.** A lane's time comes from the current at every half meter, and not from what
+lies between. So it can be a few milliseconds out where the current changes sharply, and far more
+where it nearly stops the boat. On 2,000 m of still water with readings of 0, -4.99 and 0 m/s at 990,
+1,000 and 1,010 m, it's 444.289 s, where the exact time is 420.908 s. A lane that takes over
+4,294,967.295 s, which is between 49 and 50 days, is refused.
+
+**Saving.** If another program puts a file at the `--save` path while the record is being saved, that
+file can be lost.
