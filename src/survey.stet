@@ -6,10 +6,17 @@ import ./vector { Vector }
 
 const padding = ascii_set(" \t")  // It may stand on either side of a number.
 
+type Finite = F64 where it.is_finite()
+type LaneNumber = Int where it >= 1
 type Column = lane | distance | along | across
 
 // One row of the file, which is filled in cell by cell.
-data Reading { lane: Int = 0, distance: F64 = 0.0, along: F64 = 0.0, across: F64 = 0.0 }
+data Reading {
+  lane: LaneNumber = 1,
+  distance: Finite = 0.0,
+  along: Finite = 0.0,
+  across: Finite = 0.0,
+}
 
 // The current at one point on a line.
 data Sample { at: F64, current: Vector }
@@ -112,11 +119,10 @@ fn Reading.set(edit self, column: Column, cell: Str) {
   }
 }
 
-fn read_lane(cell: Str) -> Int {
+fn read_lane(cell: Str) -> LaneNumber {
   if cell == "" { fail Fault.no_lane }
   lane = cell.to_int() else whole_number(cell) else fail Fault.not_whole
-  if lane < 1 { fail Fault.below_one }
-  lane
+  LaneNumber.of(lane) else fail Fault.below_one
 }
 
 data WholeNumber { value: Int }
@@ -133,10 +139,10 @@ fn whole_number(cell: Str) -> Int? {
   }
 }
 
-fn read_number(cell: Str) -> F64 {
-  if cell.to_float() is some(number) { return number }
+fn read_number(cell: Str) -> Finite {
   if cell == "" { fail Fault.no_number }
-  fail if cell.bytes.to_inf_or_nan() is none { Fault.not_number } else { Fault.not_finite }
+  number = cell.to_float() else cell.bytes.to_inf_or_nan() else fail Fault.not_number
+  Finite.of(number) else fail Fault.not_finite
 }
 
 // Takes one lane's readings, in order of distance.

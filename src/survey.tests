@@ -137,10 +137,16 @@ test "a stray cell or a bad quote anywhere is reported first, then the header, t
   expect refusal_of(text) == reason
 }
 
-type Finite = F64 where it.is_finite(), "has to be a finite number"
-type LaneNumber = Int where it >= 1, "has to be at least 1"
+type ModelNumber = F64 where it.is_finite(), "has to be a finite number"
+type ModelLane = Int where it >= 1, "has to be at least 1"
 
-data ModelReading { lane: LaneNumber, distance: Finite, along: Finite, across: Finite? }
+data ModelReading {
+  lane: ModelLane,
+  distance: ModelNumber,
+  along: ModelNumber,
+  across: ModelNumber?,
+}
+
 ModelReading is csv.Csv
 
 // Puts the cell in one column of a reading, and compares the answer with the csv package's own.
