@@ -8,8 +8,8 @@ import ./draw { Draw }
 import ./fairness
 import ./schedule { Schedule, are_distinct_below }
 
-// The heats all have the same number of crews, and the crews all have the same number of heats,
-// which is a multiple of that. So each crew could have each of that many lanes equally often.
+// The heats are even: they all have K crews, and the crews all have the same number of heats, which
+// is a multiple of K. So each crew could have each of K lanes equally often.
 pub spec fn can_share_lanes(plan: Schedule) -> Bool {
   plan.heats.first() is some(first)
     and first.size > 0

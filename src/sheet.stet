@@ -9,7 +9,8 @@ pub type Sheet { reader: csv.Reader, pub readonly header: List<Text> }
 // A filled cell under no column's name, such as the end of a number with a decimal comma.
 pub data StrayCell { row: Int, line: Int, cell: Text }
 
-// Reads as far as the header. A column's name is its heading, trimmed and in lower case.
+// Reads as far as the header. A column's name is its heading, trimmed and in lower case. The
+// caller says how to trim, since a record accepts Unicode's spaces there and the readings don't.
 pub fn Sheet.new(text: Str, trim: fn(Str) -> Text) -> Sheet {
   var reader = csv.reader(text, ',')
   if not next_filled(edit reader) { return Sheet { reader, header: [] } }
